@@ -1,0 +1,49 @@
+// The sweep's own times, and whether a walk fits the smoke. Every time here is in seconds.
+import json { Json }
+
+pub type WarmingTime = Int where 0 <= it <= 3600
+pub type SmokeTime = Int where 10 <= it <= 3600
+pub type Allowance = Int where 0 <= it <= 600
+
+pub data Pace {
+  warming: WarmingTime = 600,
+  smoke: SmokeTime = 300,
+  per_flight: Allowance = 20,
+  per_look: Allowance = 15,
+}
+
+pub Pace is Json
+
+// Returns the time that each stop takes: the stairs from the one before, up or down, and a look.
+pub fn Pace.legs(self, start: Int, levels: [Int]) -> List<Int> {
+  claim result.size == levels.size
+  claim every leg in result { leg >= @per_look }
+  claim every at in 0..levels.size {
+    result[at] == @per_look + @per_flight * (levels[at] - ([start] + levels)[at]).abs()
+  }
+
+  List.filled_by(levels.size, at => {
+    from = if at == 0 { start } else { levels[at - 1] }
+    (levels[at] - from).abs() * @per_flight + @per_look
+  })
+}
+
+// The first `reachable` of the `stops` can be done before the smoke thins.
+pub data Forecast { stops: Int, reachable: Int, needed: Int, smoke_left: Int }
+
+pub fn Forecast.fits(self) -> Bool { @reachable == @stops }
+
+pub fn forecast(legs: [Int], smoke_left: Int) -> Forecast {
+  require smoke_left >= 0
+  claim result.needed == legs.sum()
+  claim result.fits() == (legs.sum() <= smoke_left)
+  claim 0 <= result.reachable <= legs.size and legs[..result.reachable].sum() <= smoke_left
+  claim result.fits() or legs[..result.reachable + 1].sum() > smoke_left
+
+  var reachable = legs.size
+  while legs[..reachable].sum() > smoke_left { reachable -= 1 }
+  Forecast { stops: legs.size, reachable, needed: legs.sum(), smoke_left }
+}
+
+// Writes a time as a stopwatch does.
+pub fn clock_text(seconds: Int) -> Text { "{seconds / 60}:{(seconds % 60).zero_pad(2)}" }

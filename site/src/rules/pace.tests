@@ -1,0 +1,19 @@
+test "a leg is its flights of stairs, up or down, and one look" {
+  pace = Pace { per_flight: 20, per_look: 7 }
+  expect pace.legs(0, [0, 0, 2, 3, -1]) == [7, 7, 47, 27, 87]
+  expect pace.legs(3, [1]) == [47]
+}
+
+test "a walk that takes all of the smoke fits, and a second less loses its last stop" {
+  expect forecast([10, 30, 20], 60).fits()
+  expect forecast([10, 30, 20], 59)
+    == Forecast { stops: 3, reachable: 2, needed: 60, smoke_left: 59 }
+}
+
+test "a short leg can't be reached past a long one that doesn't fit" {
+  expect forecast([50, 5], 20).reachable == 0
+}
+
+expect forecast([], 0).fits()
+expect clock_text(0) == "0:00"
+expect clock_text(605) == "10:05"
