@@ -1,0 +1,162 @@
+// The rounds of smoke, what was seen in them, and the result that follows.
+import json { Json }
+
+import ./house { Place }
+
+pub table Finding | label: Str {
+  clear           | "Clear"
+  smoke           | "Smoke seen"
+  no_access       | "No access"
+}
+
+pub table Verdict | label: Str {
+  passed          | "Passed"
+  failed          | "Failed"
+  incomplete      | "Incomplete"
+}
+
+// `round` is the index of the round whose smoke was running. Only a leak can be without one.
+pub data Mark { place: Int, finding: Finding, at: Moment, round: Int?, note: Text = "" }
+
+pub data Round {
+  warmed_seconds: Int,
+  lit_at: Moment,
+  thins_at: Moment,
+  ended_at: Moment? = none,
+  stops: List<Int>,  // These are the ids of its places, in the order that they're called.
+}
+
+pub type Logbook { pub readonly rounds: List<Round> = [], pub readonly marks: List<Mark> = [] }
+  // Nothing is on record as clear at a time when there was no smoke to see.
+  claim every mark in @marks {
+    if mark.finding == :clear {
+      mark.round is some(at)
+        and 0 <= at < @rounds.size
+        and @rounds[at].lit_at <= mark.at < @rounds[at].thins_at
+    }
+  }
+  claim every mark in @marks {
+    if mark.round is some(at) { at < @rounds.size }
+  }
+  // A leak is never removed or changed.
+  claim every method { keeps_leaks(old self, self) }
+
+pub Logbook is Json
+
+pub spec fn keeps_leaks(was: Logbook, now: Logbook) -> Bool {
+  every mark in was.marks { mark.finding != :smoke or now.marks.has(mark) }
+}
+
+pub fn Logbook.new() -> Logbook { Logbook {} }
+
+pub fn Logbook.is_smoking(self, now: Moment) -> Bool {
+  @rounds.last() is some(round) and round.ended_at is none and round.lit_at <= now < round.thins_at
+}
+
+pub fn Logbook.has(self, place: Int, finding: Finding) -> Bool {
+  @marks.any(mark => mark.place == place and mark.finding == finding)
+}
+
+// A place that the sweep couldn't get into hasn't been checked.
+pub fn Logbook.is_checked(self, place: Int) -> Bool {
+  claim result == any mark in @marks { mark.place == place and mark.finding != :no_access }
+
+  @has(place, :clear) or @has(place, :smoke)
+}
+
+pub fn Logbook.unchecked(self, places: [Place]) -> List<Place> {
+  places.filter(place => not @is_checked(place.id))
+}
+
+pub fn Logbook.leaks(self) -> List<Mark> { @marks.filter(mark => mark.finding == :smoke) }
+
+// Returns the mark that stands for a place. A leak outranks a clear, which outranks no access.
+pub fn Logbook.standing(self, place: Int) -> Mark? {
+  claim if result is some(mark) { mark.place == place and @marks.has(mark) }
+  claim (result?.finding == :smoke) == @has(place, :smoke)
+  claim (result?.finding == :clear) == (@has(place, :clear) and not @has(place, :smoke))
+
+  @marks.first_where(mark => mark.place == place and mark.finding == :smoke)
+    else @marks.first_where(mark => mark.place == place and mark.finding == :clear)
+    else @marks.last_where(mark => mark.place == place)
+}
+
+pub fn Logbook.verdict(self, places: [Place]) -> Verdict {
+  spec has_leak = any mark in @marks { mark.finding == :smoke }
+  spec is_all_clear = every place in places {
+    any mark in @marks { mark.place == place.id and mark.finding == :clear }
+  }
+
+  claim (result == :failed) == has_leak
+  claim (result == :passed) == (is_all_clear and not has_leak and places.size > 0)
+
+  if @marks.any(mark => mark.finding == :smoke) { return :failed }
+  if places.is_empty() or places.any(place => not @is_checked(place.id)) { return :incomplete }
+  :passed
+}
+
+// Returns the stops of the latest round that are still to be answered, in order.
+pub fn Logbook.stops_left(self) -> List<Int> {
+  round = @rounds.last() else return []
+  round.stops.filter(stop => not @is_checked(stop) and not @is_answered(stop))
+}
+
+// Whether a place has a mark from the latest round.
+pub fn Logbook.is_answered(self, place: Int) -> Bool {
+  @marks.any(mark => mark.place == place and mark.round == @rounds.size - 1)
+}
+
+pub fn Logbook.light(
+  edit self,
+  places: [Place],
+  warmed_seconds: Int,
+  smoke: Duration,
+  now: Moment,
+) {
+  claim @rounds.size == old @rounds.size + 1 and @marks == old @marks
+
+  // The round calls every unchecked place, and nothing else.
+  claim every place in places { @stops_left().has(place.id) == not @is_checked(place.id) }
+  claim every stop in @stops_left() {
+    any place in places { place.id == stop }
+  }
+
+  stops = @unchecked(places).map(place => place.id)
+  @rounds.push(Round { warmed_seconds, lit_at: now, thins_at: now + smoke, stops })
+}
+
+// Writes down what was seen, or returns false. A leak is always taken. The other findings need
+// running smoke, and a stop that's still to be answered.
+pub fn Logbook.mark(edit self, place: Int, finding: Finding, now: Moment, note: Str = "") -> Bool {
+  claim result == (finding == :smoke or old (@is_smoking(now) and @stops_left().has(place)))
+  claim if result { @has(place, finding) } else { identical(self, old self) }
+
+  is_due = @is_smoking(now) and @stops_left().has(place)
+  if finding != :smoke and not is_due { return false }
+  round = if @is_smoking(now) { some(@rounds.size - 1) } else { none }
+  @marks.push(Mark { place, finding, at: now, round, note })
+  true
+}
+
+// Undoes a slip of the thumb in the latest round, unless it was a leak.
+pub fn Logbook.take_back(edit self, place: Int) {
+  latest = @rounds.size - 1
+  @marks.retain(mark => mark.finding == :smoke or mark.place != place or mark.round != latest)
+}
+
+// Moves a stop to the end of the latest round.
+pub fn Logbook.put_off(edit self, place: Int) {
+  if @rounds.is_empty() { return }
+  edit stops = @rounds[@rounds.size - 1].stops
+  at = stops.find(place) else return
+  stops.push(stops.remove(at))
+}
+
+// A page that was asleep hears late that the smoke has thinned, so the end is never after that.
+pub fn Logbook.end_round(edit self, now: Moment) {
+  claim every time: Moment { not @is_smoking(time) }
+
+  if @rounds.is_empty() { return }
+  edit round = @rounds[@rounds.size - 1]
+  if round.ended_at is none { round.ended_at = max(round.lit_at, min(now, round.thins_at)) }
+}
