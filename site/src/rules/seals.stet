@@ -1,0 +1,46 @@
+// The openings that are stopped up for the test. A seal that's left behind blocks the flue.
+import json { Json }
+
+// `removed` keeps the time of fitting too. There's no way back to `planned`.
+pub type SealState = planned | fitted(at: Moment) | removed(fitted_at: Moment, at: Moment)
+
+pub data Seal { name: Text, state: SealState = :planned }
+
+pub Seal is Json
+
+pub type SealStep = plan | drop | fit | remove
+
+pub fn Seal.is_in_place(self) -> Bool { @state is :fitted(_) }
+
+pub fn Seal.was_fitted(self) -> Bool { @state is not :planned }
+
+// A seal that has been fitted stays on the list, and stays on record as having been fitted.
+pub spec fn keeps_fitted(was: [Seal], now: [Seal]) -> Bool {
+  every seal in was {
+    seal.state is :planned
+      or any kept in now { kept.name == seal.name and kept.state is not :planned }
+  }
+}
+
+// Takes a step with the seal that has this name. One that makes no sense for it does nothing.
+pub fn take_step(edit seals: List<Seal>, name: Str, step: SealStep, now: Moment) {
+  claim keeps_fitted(old seals, seals)
+
+  // Only its own tick takes a seal out.
+  claim every seal in old seals {
+    if seal.state is :fitted(_) and not (step == :remove and seal.name == name) { seals.has(seal) }
+  }
+
+  at = seals.find_where(seal => seal.name == name) else {
+    if step == :plan { seals.push(Seal { name }) }
+    return
+  }
+
+  match (step, seals[at].state) {
+    (:drop, :planned) => _ = seals.remove(at)
+    (:fit, :planned) => seals[at].state = :fitted(now)
+    (:fit, :removed(fitted_at, _)) => seals[at].state = :fitted(fitted_at)
+    (:remove, :fitted(fitted_at)) => seals[at].state = :removed(fitted_at, now)
+    else => {}
+  }
+}
