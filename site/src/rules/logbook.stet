@@ -68,6 +68,11 @@ pub fn Logbook.unchecked(self, places: [Place]) -> List<Place> {
   places.filter(place => not @is_checked(place.id))
 }
 
+// Whether a place has been on a round or has leaked, which makes it a part of the record.
+pub fn Logbook.mentions(self, place: Int) -> Bool {
+  @rounds.any(round => round.stops.has(place)) or @has(place, :smoke)
+}
+
 pub fn Logbook.leaks(self) -> List<Mark> { @marks.filter(mark => mark.finding == :smoke) }
 
 // Returns the mark that stands for a place. A leak outranks a clear, which outranks no access.

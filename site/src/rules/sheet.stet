@@ -1,0 +1,179 @@
+// One smoke test, from its plan to its closing. Every change to it is a Step.
+import json { Json }
+
+import ./house { Correction, Floor, House, Place }
+import ./logbook { Finding, Logbook, Verdict, keeps_leaks }
+import ./pace { Pace }
+import ./seals { Seal, SealStep, keeps_fitted }
+
+pub data Job {
+  customer: Text = "",
+  address: Text = "",
+  flue: Text = "",
+  sweep: Text = "",
+  remarks: Text = "",
+}
+
+pub type Stage =
+  | planning
+  | warming(since: Moment)
+  | lighting(warmed_seconds: Int)
+  | sealing  // The smoke timer is already running here.
+  | walking
+  | review
+  | closed(at: Moment)
+
+pub type Step =
+  | set_job(Job)
+  | set_pace(Pace)
+  | add_place(name: Text, floor: Floor)
+  | correct_place(id: Int, correction: Correction)
+  | seal(name: Text, step: SealStep)
+  | start_warming
+  | stop_warming
+  | stand_down
+  | light
+  | start_walk
+  | mark(place: Int, finding: Finding, note: Text)
+  | take_back(place: Int)
+  | put_off(place: Int)
+  | end_round
+  | close
+
+pub type Sheet {
+  pub readonly number: Int,
+  pub readonly job: Job,
+  pub readonly pace: Pace,
+  pub readonly house: House,
+  pub readonly seals: List<Seal>,
+  pub readonly log: Logbook,
+  pub readonly stage: Stage,
+}
+  claim if @stage is :closed(_) {
+    every seal in @seals { seal.state is not :fitted(_) }
+  }
+  claim every method { keeps_leaks(old @log, @log) }
+  claim every method { keeps_fitted(old @seals, @seals) }
+
+pub Sheet is Json
+
+pub fn Sheet.new(number: Int, job: Job, pace: Pace, house: House, seal_names: [Str]) -> Sheet {
+  planned = seal_names.map(name => Seal { name })
+  Sheet { number, job, pace, house, seals: planned, log: Logbook(), stage: :planning }
+}
+
+pub fn Sheet.verdict(self) -> Verdict { @log.verdict(@house.places) }
+
+pub fn Sheet.unchecked(self) -> List<Place> { @log.unchecked(@house.places) }
+
+pub fn Sheet.is_closed(self) -> Bool { @stage is :closed(_) }
+
+pub fn Sheet.is_in_round(self) -> Bool { @stage is :sealing | :walking }
+
+pub fn Sheet.is_at_rest(self) -> Bool { @stage is :planning | :review }
+
+pub fn Sheet.has_seal_in_place(self) -> Bool { @seals.any(seal => seal.is_in_place()) }
+
+// Returns the step that a timer has made due, if one has.
+pub fn Sheet.step_due(self, now: Moment) -> Step? {
+  match @stage {
+    :warming(since) if (now - since).seconds() >= @pace.warming => :stop_warming
+    :sealing | :walking if not @log.is_smoking(now) => :end_round
+    else => none
+  }
+}
+
+pub fn Sheet.allows(self, step: Step) -> Bool {
+  match step {
+    :mark(place, :smoke, _) => @house.has(place)
+    :mark(_, _, _) | :put_off(_) => @stage is :walking
+    :take_back(_) => @stage is :walking | :review
+    :set_job(_) | :set_pace(_) => not @is_closed()
+    :add_place(name, _) | :seal(name, _) => not @is_closed() and not name.is_blank()
+    :correct_place(id, _) => not @is_closed() and not @log.mentions(id)
+    :start_warming => @is_at_rest() and not @unchecked().is_empty()
+    :stop_warming => @stage is :warming(_)
+    :stand_down => @stage is :warming(_) | :lighting(_)
+    :light => @stage is :lighting(_)
+    :start_walk => @stage is :sealing and @has_seal_in_place()
+    :end_round => @is_in_round()
+    :close => @is_at_rest() and not @has_seal_in_place()
+  }
+}
+
+// Takes a step, or returns false if the rules refuse it.
+pub fn Sheet.apply(edit self, step: Step, now: Moment) -> Bool {
+  claim result or identical(self, old self)
+
+  // A place becomes clear only by its own tick, on the walk, while the smoke timer runs.
+  claim every mark in @log.marks {
+    if mark.finding == :clear and not (old @log.marks).has(mark) {
+      step == :mark(mark.place, :clear, mark.note)
+        and mark.at == now
+        and old (@stage is :walking and @log.is_smoking(now))
+    }
+  }
+
+  claim if step is :mark(place, finding, _)
+      and old @log.stops_left().has(place)
+      and @house.has(place) {
+    if old (@stage is :walking and @log.is_smoking(now)) { result and @log.has(place, finding) }
+  }
+
+  // A leak is taken at every stage, and fails the flue.
+  claim if step is :mark(place, :smoke, _) and old @house.has(place) {
+    @log.has(place, :smoke) and @verdict() == :failed
+  }
+
+  // A place that was missed can't be dropped or renamed to get a pass.
+  claim every place in old @house.places {
+    if (old @log).mentions(place.id) { @house.places.has(place) and @log.mentions(place.id) }
+  }
+
+  // Nothing but its own tick takes a seal out.
+  claim every seal in old @seals {
+    if seal.state is :fitted(_) and step != :seal(seal.name, :remove) { @seals.has(seal) }
+  }
+
+  claim if step is :close and old (@stage is :planning | :review) {
+    @is_closed() == every seal in @seals { seal.state is not :fitted(_) }
+  }
+
+  claim if old @is_closed() and step is not :mark(_, :smoke, _) { not result }
+
+  if not @allows(step) { return false }
+  match step {
+    :set_job(job) => @job = job
+    :set_pace(times) => @pace = times
+    :add_place(name, floor) => @house.add(name, floor)
+    :correct_place(id, correction) => @house.correct(id, correction)
+    :seal(name, seal_step) => seals.take_step(edit @seals, name, seal_step, now)
+    :start_warming => @stage = :warming(now)
+    :stop_warming => @stage = :lighting(@seconds_warmed(now))
+    :stand_down => @stage = if @log.rounds.is_empty() { :planning } else { :review }
+    :light => {
+      warmed = @seconds_warmed(now)
+      @log.light(@house.places, warmed, 1s * @pace.smoke, now)
+      @stage = :sealing
+    }
+    :start_walk => @stage = :walking
+    :mark(place, finding, note) => return @log.mark(place, finding, now, note: note)
+    :take_back(place) => @log.take_back(place)
+    :put_off(place) => @log.put_off(place)
+    :end_round => {
+      @log.end_round(now)
+      @stage = :review
+    }
+    :close => @stage = :closed(now)
+  }
+
+  true
+}
+
+pub fn Sheet.seconds_warmed(self, now: Moment) -> Int {
+  match @stage {
+    :warming(since) => (now - since).seconds().clamp(0, @pace.warming)
+    :lighting(seconds) => seconds
+    else => 0
+  }
+}
