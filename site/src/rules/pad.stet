@@ -1,0 +1,48 @@
+// Fresh sheets.
+import ./house { House }
+import ./pace { Pace }
+import ./sheet { Job, Sheet }
+
+const sample_address = "9 Tallow Chandlers Row (a sample house)"
+
+// Its times are short, so that it can be tried from an armchair.
+pub fn sample(number: Int) -> Sheet {
+  var rooms = House()
+  rooms.add("Parlour hearth", :ground)
+  rooms.add("Hall cupboard", :ground)
+  rooms.add("Drawing room", :first)
+  rooms.add("Main bedroom", :second)
+  rooms.add("Linen press", :second)
+  rooms.add("Nursery", :third)
+  rooms.add("Stack in the loft", :loft)
+  job = Job {
+    customer: "Mrs Edith Marlowe",
+    address: sample_address,
+    flue: "Parlour open fire, brick flue",
+    sweep: "Tom Grimes",
+  }
+
+  times = Pace { warming: 30, smoke: 150, per_flight: 10, per_look: 10 }
+  Sheet(number, job, times, rooms, ["Fireplace opening", "Chimney pot", "Soot door"])
+}
+
+pub fn is_sample(form: Sheet) -> Bool { form.job.address == sample_address }
+
+// The sweep's name and his times carry over from the last sheet, unless that was the sample.
+pub fn blank(number: Int, last: Sheet) -> Sheet {
+  (job, times) = if is_sample(last) {
+    (Job {}, Pace {})
+  } else {
+    (Job { sweep: last.job.sweep }, last.pace)
+  }
+
+  Sheet(number, job, times, House(), ["Fireplace opening", "Chimney pot"])
+}
+
+// Starts again on a flue that has been tested before, as after a repair.
+pub fn retest(number: Int, earlier: Sheet) -> Sheet {
+  claim result.house == earlier.house and result.verdict() == :incomplete
+
+  job = Job { ..earlier.job, remarks: "" }
+  Sheet(number, job, earlier.pace, earlier.house, earlier.seals.map(seal => seal.name[..]))
+}

@@ -1,0 +1,33 @@
+import ./pad
+import ./sheet { Step }
+
+const start = Moment.epoch()
+
+fn walking() -> Sheet {
+  var form = pad.sample(1)
+  for step in [Step.start_warming, :stop_warming, :light, :seal("Soot door", :fit), :start_walk] {
+    _ = form.apply(step, start)
+  }
+
+  form
+}
+
+test "the sample's walk is seven looks and four flights" {
+  expect legs(pad.sample(1)) == [10, 10, 20, 20, 10, 20, 20]
+  expect outlook(walking(), start + 40s).fits()
+  expect outlook(walking(), start + 41s).reachable == 6
+}
+
+test "the stairs are counted from the last mark, and from the hearth for the next round" {
+  var form = walking()
+  expect form.apply(:mark(5, :no_access, ""), start)
+  expect legs(form) == [40, 10, 20, 20, 10, 30]
+  for place in 0..5 { expect form.apply(:mark(place, :clear, ""), start) }
+  expect legs(form) == [30]
+  expect form.apply(:end_round, start)
+  expect stops(form).map(place => place.name) == ["Nursery", "Stack in the loft"]
+  expect legs(form) == [40, 20]
+}
+
+expect smoke_left(walking(), start + 149_999ms) == 1
+expect smoke_left(walking(), start + 150s) == 0
