@@ -1,0 +1,20 @@
+// The sheet in hand, and the clock that it's timed by.
+import storage
+
+import ./rules/pad
+import ./rules/sheet { Sheet, Step }
+
+// The `:unsent` area outlasts a killed browser, which a phone in a pocket may well do to it.
+live saved = storage.slot("sheet", pad.sample(1), area: :unsent)
+
+pub live form = @saved.value
+
+// This is only for display. Every step reads the clock afresh.
+pub var now = Clock.now()
+
+// Takes a step, or returns false if the rules refuse it.
+pub fn write(step: Step) -> ignorable Bool {
+  moment = Clock.now()
+  @now = moment
+  @saved.change(it => it.apply(step, moment))
+}
