@@ -1,9 +1,16 @@
 import ./desk
 import ./views/job_details { JobDetails }
 import ./views/paper { Paper }
+import ./views/places { Places }
+import ./views/times { Estimate, Times }
 
 view Page() {
   <main class="light">
-    <Paper ply={:top} number={desk.form.number}><JobDetails/></Paper>
+    <Paper ply={:top} number={desk.form.number}>
+      <JobDetails/>
+      <Places/>
+      <Times/>
+      <Estimate/>
+    </Paper>
   </main>
 }

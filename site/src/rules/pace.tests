@@ -17,3 +17,12 @@ test "a short leg can't be reached past a long one that doesn't fit" {
 expect forecast([], 0).fits()
 expect clock_text(0) == "0:00"
 expect clock_text(605) == "10:05"
+
+test "a time reads back as it was written" (seconds: WarmingTime) {
+  expect read_time(clock_text(seconds), 60) == seconds
+}
+
+test "a bare number is in the field's own unit, and nonsense isn't read" {
+  expect read_time(" 5 ", 60) == 300 and read_time("90", 1) == 90
+  expect read_time(each("", "soon", "-1", "1:75", "1:5", "2.5", "99999999999999999"), 60) is none
+}

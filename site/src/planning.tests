@@ -1,0 +1,52 @@
+import test_tabs { BrowserTab, css, open_tab, role }
+
+with test_tabs
+
+fn enter(tab: BrowserTab, field: Str, text: Str) {
+  tab.type(field, text)
+  tab.press("enter")
+}
+
+fn estimate(tab: BrowserTab) -> Text { tab.texts(css(".estimate")).join("") }
+
+test "the estimate follows the places and the times" {
+  tab = open_tab("/")
+  expect estimate(tab)
+    == "A walk of 7 stops takes 1:50 of your 2:30 of smoke. That leaves 0:40 for sealing."
+  tab.type("Floor of the new place", "Fourth floor")
+  enter(tab, "New place", "Garret")
+  expect estimate(tab).starts_with("A walk of 8 stops takes 2:10 of")
+  tab.double_click("Remove Linen press")
+  enter(tab, "Each flight of stairs", "40")
+  tab.click("Each look: less")
+  enter(tab, "Smoke time", "3")
+  expect estimate(tab)
+    == "A walk of 7 stops takes 3:55, and won't fit your 3:00 of smoke. Expect to leave 2 or more for another round."
+}
+
+test "a place can be renamed, put on another floor and moved" {
+  tab = open_tab("/")
+  enter(tab, "Name of Nursery", "Study")
+  enter(tab, "Name of Study", " ")
+  expect tab.value("Name of Study") == "Study"
+  tab.type("Floor of Hall cupboard", "Cellar")
+  expect estimate(tab).starts_with("A walk of 7 stops takes 2:10 of")
+
+  // The drawing room goes before the cellar, so the flights are 1, 2, 3, 1 and 1.
+  tab.press_in(css(".places li:nth-child(3) button:not(.ghost)"), "space")
+  tab.press("up")
+  tab.press("space")
+  expect estimate(tab).starts_with("A walk of 7 stops takes 2:30 of")
+}
+
+test "a time that makes no sense is refused with a reason" {
+  tab = open_tab("/")
+  for text in ["0", "soon", "", "61"] {
+    enter(tab, "Smoke time", text)
+    expect tab.value("Smoke time") == "2:30"
+    expect tab.texts(css(".refusal")) == ["Give 0:10 to 60 minutes, such as 5 or 4:30."]
+  }
+
+  tab.click("Smoke time: more")
+  expect tab.value("Smoke time") == "2:45" and tab.count(css(".refusal")) == 0
+}

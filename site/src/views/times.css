@@ -1,0 +1,4 @@
+.stepper { display: grid; grid-template-columns: auto 1fr auto; align-items: center; gap: 0.5rem }
+.stepper button { width: 2.75rem }
+.stepper input[aria-label] { font-size: 1.5rem; text-align: center }
+.refusal { padding-top: 0.3rem; color: var(--red); font-size: 0.85rem }
