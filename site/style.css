@@ -39,6 +39,7 @@ button { min-height: 2.75rem; font-size: 1rem }
 button.large { min-height: 3.75rem; padding-inline: 1.5rem; font-size: 1.25rem; white-space: normal }
 
 .caption { color: var(--faint); font-size: 0.8rem }
+.lead { font-size: 1.15rem }
 .hint { color: var(--faint); font-size: 0.9rem }
 .typed { color: var(--carbon); font-family: var(--font-typed); font-weight: 700; overflow-wrap: anywhere }
 
@@ -69,6 +70,14 @@ button.large { min-height: 3.75rem; padding-inline: 1.5rem; font-size: 1.25rem; 
 .boxes > * { display: grid; align-content: start; gap: 0; min-width: 0; margin: 0; padding: 0.4rem 0.6rem 0.6rem; border: solid var(--print); border-width: 0 1px 1px 0 }
 
 .notice { padding: 0.6rem 0.8rem; border-left: 4px solid var(--tone, var(--carbon)); background: color-mix(in srgb, var(--tone, var(--carbon)) 9%, transparent) }
+
+/* The form's parts run down one column, with the drawing beside them where there's room. */
+.spread { display: grid; grid-template-columns: minmax(0, 1fr) 21rem; align-items: start; gap: 1.5rem 2rem }
+.parts { display: grid; grid-template-columns: minmax(0, 1fr); gap: 1.5rem; outline: 0 }
+
+@media screen and (max-width: 960px) {
+  .spread { grid-template-columns: minmax(0, 1fr) }
+}
 
 @media screen and (max-width: 600px) {
   .boxes { grid-template-columns: 1fr }

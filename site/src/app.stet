@@ -1,16 +1,9 @@
 import ./desk
-import ./views/job_details { JobDetails }
 import ./views/paper { Paper }
-import ./views/places { Places }
-import ./views/times { Estimate, Times }
+import ./views/top_copy { TopCopy }
 
 view Page() {
-  <main class="light">
-    <Paper ply={:top} number={desk.form.number}>
-      <JobDetails/>
-      <Places/>
-      <Times/>
-      <Estimate/>
-    </Paper>
+  <main class="light" id="top">
+    <Paper ply={:top} number={desk.form.number}><TopCopy/></Paper>
   </main>
 }

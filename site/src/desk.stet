@@ -18,3 +18,16 @@ pub fn write(step: Step) -> ignorable Bool {
   @now = moment
   @saved.change(it => it.apply(step, moment))
 }
+
+live is_timing = @form.stage is :warming(_) or @form.is_in_round()
+
+// The timers are deadlines on the sheet, so they keep running through a reload or a locked screen.
+task keep_time {
+  run while @is_timing
+
+  loop {
+    @now = Clock.now()
+    if @form.step_due(@now) is some(step) { write(step) }
+    await sleep(250ms)
+  }
+}

@@ -1,0 +1,47 @@
+import test_tabs { open_tab, wait }
+
+import ./helpers { open_at_sealing, press, shown }
+
+with test_tabs
+
+test "warming counts down through a reload, and then waits for the smoke to be lit" {
+  tab = open_tab("/")
+  tab.click("Start warming")
+  wait(10.3s)
+  tab.reload()
+  expect shown(tab, ".digits") == "0:20"
+  wait(10m)
+  expect shown(tab, "[aria-current=step]").lower_ascii() == "light"
+  tab.click("Smoke is lit")
+  expect shown(tab, ".digits") == "2:30"
+}
+
+test "he can go back to the plan until the smoke is lit" {
+  tab = open_tab("/")
+  press(tab, "Start warming")
+  press(tab, "Go back")
+  expect tab.is_enabled("Remove Nursery")
+}
+
+test "sealing uses up smoke, and the warning comes as soon as the walk won't fit" {
+  tab = open_at_sealing()
+  wait(39.5s)
+  expect shown(tab, ".outlook") == "On time. 1:50 needed for 7 stops, with 0:00 to spare."
+  wait(1s)
+  expect shown(tab, ".digits") == "1:49"
+  expect shown(tab, ".outlook")
+    == "These stops won't fit the smoke. 1:50 needed for 7 stops. There's time for 6."
+}
+
+test "the walk waits for a seal, which can't be unticked or dropped" {
+  tab = open_at_sealing()
+  expect tab.is_disabled("Start the walk")
+  tab.type("New seal", "Soot door")
+  expect tab.is_disabled("Add seal")
+  tab.type("New seal", "Air brick")
+  press(tab, "Add seal")
+  expect tab.is_visible("Drop Air brick")
+  press(tab, "Air brick fitted")
+  expect tab.is_enabled("Start the walk")
+  expect tab.is_disabled("Air brick fitted") and not tab.is_visible("Drop Air brick")
+}

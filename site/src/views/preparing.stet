@@ -1,0 +1,53 @@
+// The three stages that come before a walk.
+import ../desk
+import ../rules/pace { clock_text }
+import ./paper { Part }
+import ./seal_list { SealList }
+import ./timer { SmokeTimer, Timer }
+
+pub view Warming() {
+  whole = desk.form.pace.warming
+
+  <Part title="Warm the flue">
+    <Timer label="Warming left" left={whole - desk.form.seconds_warmed(desk.now)} whole={whole}/>
+    <p class="lead">"Shut the doors and windows, and warm the flue until it draws."</p>
+    if desk.form.has_seal_in_place() {
+      <p class="notice smoke">"The flue is still sealed. Open it before you put any heat in."</p>
+    }
+    <button class="primary large" on.click={desk.write(:stop_warming)}>"It's warm enough"</button>
+    <button class="ghost" on.click={desk.write(:stand_down)}>"Go back"</button>
+  </Part>
+  if desk.form.seals.any(seal => seal.was_fitted()) { <SealList/> }
+}
+
+pub view Lighting() {
+  <Part title="Light the smoke">
+    <p class="lead">
+      "Have your seals to hand, and light the pellets in the hearth. "
+      "Your {clock_text(desk.form.pace.smoke)} of smoke starts when you press, and can't be paused."
+    </p>
+    <button class="primary large" on.click={desk.write(:light)}>"Smoke is lit"</button>
+    <button class="ghost" on.click={desk.write(:stand_down)}>"Go back"</button>
+  </Part>
+}
+
+pub view Sealing() {
+  can_walk = desk.form.allows(:start_walk)
+
+  <Part title="Seal the flue">
+    <SmokeTimer/>
+    <p class="lead">
+      "Seal the bottom, and then the top once smoke shows there. Tick each as you fit it."
+    </p>
+  </Part>
+  <SealList/>
+  <div class="stack">
+    <button class="primary large" disabled={not can_walk} on.click={desk.write(:start_walk)}>
+      "Start the walk"
+    </button>
+    if not can_walk {
+      <p class="hint">"The walk needs at least one seal in place."</p>
+    }
+    <button class="ghost" on.click={desk.write(:end_round)}>"The smoke has failed"</button>
+  </div>
+}

@@ -1,0 +1,66 @@
+import icons { Icon }
+
+import ../desk
+import ../rules/seals { Seal, SealStep }
+import ./paper { Part }
+
+pub view SealList() {
+  <Part title="Seals">
+    <ul tabindex="-1">
+      for seal in desk.form.seals key seal.name { <SealRow seal={seal}/> }
+    </ul>
+    <NewSeal/>
+  </Part>
+}
+
+view SealRow(seal: Seal) {
+  fn tick(step: SealStep) { desk.write(:seal(seal.name, step)) }
+
+  <li class.in-place={seal.is_in_place()}>
+    <span class="typed">{seal.name}</span>
+    // Unticking this would be a way round the rule, so the only way on is Removed.
+    <label>
+      <input
+        type="checkbox"
+        aria-label="{seal.name} fitted"
+        checked={seal.was_fitted()}
+        disabled={seal.was_fitted()}
+        on.change={tick(:fit)}
+      />
+      <span class="caption">"Fitted"</span>
+    </label>
+    if seal.was_fitted() {
+      <label>
+        <input
+          type="checkbox"
+          aria-label="{seal.name} removed"
+          checked={not seal.is_in_place()}
+          on.change={tick(if checked { :remove } else { :fit })}
+        />
+        <span class="caption">"Removed"</span>
+      </label>
+    } else {
+      <button class="ghost icon" aria-label="Drop {seal.name}" on.click={tick(:drop)}>
+        <Icon name={icons.x}/>
+      </button>
+    }
+  </li>
+}
+
+view NewSeal() {
+  var name = ""
+  live is_listed = desk.form.seals.any(seal => seal.name == @name.trim())
+
+  <form on.submit={if desk.write(:seal(@name.trim(), :plan)) { @name = "" }}>
+    <input
+      aria-label="New seal"
+      placeholder="Another opening"
+      autocomplete="off"
+      value={edit @name}
+    />
+    <button disabled={@name.is_blank() or @is_listed}>"Add seal"</button>
+    if @is_listed {
+      <p class="hint">"That one's listed. Give each seal its own name."</p>
+    }
+  </form>
+}

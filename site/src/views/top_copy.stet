@@ -1,0 +1,68 @@
+// The sweep's own copy, which shows whatever the test needs of him next.
+import ../desk
+import ../rules/sheet { Stage }
+import ./job_details { JobDetails }
+import ./places { Places }
+import ./preparing { Lighting, Sealing, Warming }
+import ./seal_list { SealList }
+import ./times { Estimate, Times }
+
+const stage_names = ["Plan", "Warm", "Light", "Seal", "Walk", "Close"]
+
+table position(stage: Stage) -> Int {
+  :planning    => 0
+  :warming(_)  => 1
+  :lighting(_) => 2
+  :sealing     => 3
+  :walking     => 4
+  :review      => 5
+  :closed(_)   => 6
+}
+
+pub view TopCopy() {
+  live reached = position(desk.form.stage)
+
+  // The button that ended the last stage has gone, and may have been far down the page.
+  task start_at_the_top {
+    restart on @reached
+
+    Window.focus("stage")
+    Window.scroll_to("top")
+  }
+
+  <ol class="stages" aria-label="Stages">
+    for at, name in stage_names key at {
+      <li class="caption" class.done={at < @reached} aria-current={if at == @reached { "step" }}>
+        {name}
+      </li>
+    }
+  </ol>
+  <div class="spread">
+    <div class="parts" id="stage" tabindex="-1">
+      match desk.form.stage {
+        :planning => <Planning/>
+        :warming(_) => <Warming/>
+        :lighting(_) => <Lighting/>
+        :sealing => <Sealing/>
+        else => <SealList/>
+      }
+    </div>
+  </div>
+}
+
+view Planning() {
+  <JobDetails/>
+  <Places/>
+  <Times/>
+  <SealList/>
+  <div class="stack">
+    <Estimate/>
+    <button
+      class="primary large"
+      disabled={not desk.form.allows(:start_warming)}
+      on.click={desk.write(:start_warming)}
+    >
+      "Start warming"
+    </button>
+  </div>
+}
