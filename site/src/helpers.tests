@@ -15,3 +15,30 @@ pub fn open_at_sealing() -> BrowserTab {
   for button in ["Start warming", "It's warm enough", "Smoke is lit"] { press(tab, button) }
   tab
 }
+
+// Goes on to fit two seals and start the walk, four seconds into the smoke.
+pub fn open_at_walk() -> BrowserTab {
+  tab = open_at_sealing()
+  for button in ["Fireplace opening fitted", "Chimney pot fitted", "Start the walk"] {
+    press(tab, button)
+  }
+
+  tab
+}
+
+// Answers a stop for each letter: c for clear, s for smoke seen and n for no access.
+pub fn answer(tab: BrowserTab, letters: Str) {
+  for letter in letters.chars {
+    match letter {
+      'c' => press(tab, "Clear")
+      'n' => press(tab, "No access")
+      else => for button in ["Smoke seen", "Skirting", "Record leak"] { press(tab, button) }
+    }
+  }
+}
+
+pub fn note_leak(tab: BrowserTab, place: Str) {
+  press(tab, "Note a leak")
+  tab.type(css("dialog select"), place)
+  press(tab, "Record leak")
+}

@@ -4,6 +4,9 @@ import ../rules/sheet { Stage }
 import ./job_details { JobDetails }
 import ./places { Places }
 import ./preparing { Lighting, Sealing, Warming }
+import ./leak { LeakDialog }
+import ./result_bar { ResultBar }
+import ./walk { Walk }
 import ./seal_list { SealList }
 import ./times { Estimate, Times }
 
@@ -44,10 +47,13 @@ pub view TopCopy() {
         :warming(_) => <Warming/>
         :lighting(_) => <Lighting/>
         :sealing => <Sealing/>
+        :walking => <Walk/>
         else => <SealList/>
       }
     </div>
   </div>
+  <ResultBar/>
+  <LeakDialog/>
 }
 
 view Planning() {

@@ -1,0 +1,24 @@
+footer {
+  position: sticky;
+  bottom: 0;
+  z-index: 5;
+  display: grid;
+  grid-template-columns: auto 1fr auto;
+  align-items: center;
+  gap: 0 1rem;
+  margin: 0.5rem calc(var(--margin) * -1) calc(var(--margin) * -1);
+  padding: 0.6rem var(--margin);
+  border-top: 2px solid var(--print);
+  background: var(--paper);
+}
+
+.verdict { color: var(--tone); font: 700 1.4rem/1.1 var(--font-heading); letter-spacing: 0.1em; text-transform: uppercase }
+mark { padding: 0 0.25rem; background: var(--highlighter); color: inherit; white-space: nowrap }
+button { border: 2px solid var(--red); background: none; color: var(--red) }
+
+@media (max-width: 600px) {
+  footer { grid-template-columns: 1fr auto; column-gap: 0.25rem }
+  .verdict { font-size: 1.15rem }
+  .tally { font-size: 0.75rem }
+  button { grid-area: 1 / 2 / 3 / 3; font-size: 0.9rem }
+}

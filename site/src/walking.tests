@@ -1,0 +1,70 @@
+import test_tabs { css, open_tab, wait }
+
+import ./helpers { answer, note_leak, open_at_walk, press, shown }
+
+with test_tabs
+
+test "each stop is called with its stairs, and the last clear passes the flue" {
+  tab = open_at_walk()
+  expect shown(tab, ".call") == "Ground floor · No stairs Parlour hearth"
+  answer(tab, "cc")
+  expect shown(tab, ".call, .next") == "First floor · Up 1 flight Drawing room | Then: Main bedroom"
+  wait(0.5s)
+  expect shown(tab, ".outlook") == "On time. 1:30 needed for 5 stops, with 0:54 to spare."
+  answer(tab, "cccc")
+  expect shown(tab, ".verdict, .tally") == "Incomplete | 6 of 7 checked 2 seals in"
+  answer(tab, "c")
+  expect shown(tab, ".verdict") == "Passed" and tab.is_visible("Finish the round")
+}
+
+test "a double tap clears only one room" {
+  tab = open_at_walk()
+  tab.double_click("Clear")
+  expect shown(tab, ".called") == "Hall cupboard"
+}
+
+test "the boxes go when the smoke does" {
+  tab = open_at_walk()
+  wait(145s)
+  expect tab.is_visible("Clear")
+  wait(1.5s)
+  expect not tab.is_visible("Clear")
+}
+
+test "a stop that's left till last is called from the top of the house" {
+  tab = open_at_walk()
+  press(tab, "Leave till last")
+  answer(tab, "cccccc")
+  expect shown(tab, ".call") == "Ground floor · Down 4 flights Parlour hearth"
+  expect shown(tab, ".outlook").starts_with("On time. 0:50 needed for 1 stop,")
+}
+
+test "a leak that's canceled leaves no trace, and one that outlasts the smoke is still taken" {
+  tab = open_at_walk()
+  for button in ["Smoke seen", "Skirting", "Cancel"] { press(tab, button) }
+  expect shown(tab, ".called, .verdict") == "Parlour hearth | Incomplete"
+  press(tab, "Smoke seen")
+  expect tab.value("Where exactly (optional)") == ""
+  wait(5m)
+  press(tab, "Record leak")
+  expect shown(tab, ".verdict") == "Failed"
+}
+
+test "a leak can be noted before any smoke, and its place can't then be removed" {
+  tab = open_tab("/")
+  note_leak(tab, "Nursery, Third floor")
+  expect shown(tab, ".verdict") == "Failed"
+  expect tab.is_disabled("Remove Nursery") and tab.is_enabled("Remove Linen press")
+}
+
+test "two tabs work on one sheet, and neither loses the other's marks" {
+  tab = open_at_walk()
+  other = open_tab("/")
+  other.click("Smoke seen")
+  answer(tab, "cc")
+  press(other, "Record leak")
+  for either in [tab, other] {
+    expect shown(either, ".called, .verdict, .tally")
+      == "Drawing room | Failed | 2 of 7 checked 2 seals in"
+  }
+}
