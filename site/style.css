@@ -69,6 +69,10 @@ button.large { min-height: 3.75rem; padding-inline: 1.5rem; font-size: 1.25rem; 
 .boxes { display: grid; grid-template-columns: 1fr 1fr; border: solid var(--print); border-width: 1px 0 0 1px }
 .boxes > * { display: grid; align-content: start; gap: 0; min-width: 0; margin: 0; padding: 0.4rem 0.6rem 0.6rem; border: solid var(--print); border-width: 0 1px 1px 0 }
 
+.ruled { --row-background: transparent; border: 0; border-radius: 0; background: none }
+.ruled :is(th, td) { padding: 0.4rem 0.25rem; border-color: var(--rule); background: none; font-size: 1rem }
+.ruled th, .ruled th button { min-height: 0; color: var(--faint); font: 700 0.8rem var(--font-heading); letter-spacing: 0.05em; text-transform: uppercase }
+
 .notice { padding: 0.6rem 0.8rem; border-left: 4px solid var(--tone, var(--carbon)); background: color-mix(in srgb, var(--tone, var(--carbon)) 9%, transparent) }
 
 /* The form's parts run down one column, with the drawing beside them where there's room. */

@@ -42,3 +42,14 @@ pub fn note_leak(tab: BrowserTab, place: Str) {
   tab.type(css("dialog select"), place)
   press(tab, "Record leak")
 }
+
+pub fn unseal_and_close(tab: BrowserTab) {
+  for button in [
+    "Fireplace opening removed",
+    "Chimney pot removed",
+    "Close the sheet",
+    "Close it",
+  ] {
+    press(tab, button)
+  }
+}

@@ -7,6 +7,8 @@ import ./preparing { Lighting, Sealing, Warming }
 import ./leak { LeakDialog }
 import ./result_bar { ResultBar }
 import ./walk { Walk }
+import ./findings { Findings, Outcome }
+import ./review { Closing, Review }
 import ./seal_list { SealList }
 import ./times { Estimate, Times }
 
@@ -47,8 +49,12 @@ pub view TopCopy() {
         :warming(_) => <Warming/>
         :lighting(_) => <Lighting/>
         :sealing => <Sealing/>
-        :walking => <Walk/>
-        else => <SealList/>
+        :walking => {
+          <Walk/>
+          <Findings form={desk.form} can_take_back/>
+        }
+        :review => <Review/>
+        :closed(_) => <Closed/>
       }
     </div>
   </div>
@@ -71,4 +77,12 @@ view Planning() {
       "Start warming"
     </button>
   </div>
+
+  // A leak that shows before any smoke is lit may be the end of the job.
+  if desk.form.verdict() == :failed { <Closing/> }
+}
+
+view Closed() {
+  <Outcome form={desk.form}/>
+  <Findings form={desk.form}/>
 }

@@ -1,0 +1,75 @@
+import test_tabs { css, wait }
+
+import ./helpers { answer, note_leak, open_at_walk, press, shown, unseal_and_close }
+
+with test_tabs
+
+test "the second round calls only the missed places, and a leak survives it" {
+  tab = open_at_walk()
+  answer(tab, "cnscc")
+  wait(5m)
+  expect shown(tab, ".missed li")
+    == "Hall cupboard Ground floor, no access | Nursery Third floor, not reached | Stack in the loft Loft, not reached"
+  expect shown(tab, ".estimate").starts_with("A walk of 3 stops takes 1:10 of")
+  press(tab, "Start round 2")
+  expect tab.is_visible("The flue is still sealed. Open it before you put any heat in.")
+  for button in ["It's warm enough", "Smoke is lit", "Start the walk"] { press(tab, button) }
+  for place in ["Hall cupboard", "Nursery", "Stack in the loft"] {
+    expect shown(tab, ".called") == place
+    answer(tab, "c")
+  }
+
+  press(tab, "Finish the round")
+  expect shown(tab, ".stamp") == "Failed" and shown(tab, ".missed li") == ""
+  expect shown(tab, ".leak").starts_with("Leak: Drawing room (Skirting). Noted Mar 1, 2027")
+}
+
+test "one locked door makes the result incomplete" {
+  tab = open_at_walk()
+  answer(tab, "ccccncc")
+  press(tab, "Finish the round")
+  expect shown(tab, ".stamp, .reason")
+    == "Incomplete | Not checked while there was smoke to see: Linen press."
+}
+
+test "a tick can be taken back, but a leak can't" {
+  tab = open_at_walk()
+  answer(tab, "csc")
+  expect tab.count(css("button", text: "Take back")) == 2
+  press(tab, "Take back Parlour hearth")
+  expect shown(tab, ".call") == "Ground floor · Down 1 flight Parlour hearth"
+}
+
+test "a place that's added after a pass has to be checked too" {
+  tab = open_at_walk()
+  answer(tab, "ccccccc")
+  press(tab, "Finish the round")
+  expect shown(tab, ".stamp") == "Passed"
+  press(tab, css("summary"))
+  tab.type("New place", "Priest hole")
+  press(tab, "Add place")
+  expect shown(tab, ".stamp, .missed li") == "Incomplete | Priest hole Ground floor, not reached"
+}
+
+test "the sheet closes only when every fitted seal is out" {
+  tab = open_at_walk()
+  press(tab, "Smoke has gone")
+  expect shown(tab, ".still-in").ends_with(": Fireplace opening, Chimney pot.")
+  press(tab, "Fireplace opening removed")
+  expect tab.is_disabled("Close the sheet") and shown(tab, ".still-in").ends_with(": Chimney pot.")
+  press(tab, "Chimney pot removed")
+  expect tab.is_enabled("Close the sheet")
+  press(tab, "Chimney pot removed")
+  expect tab.is_disabled("Close the sheet")
+}
+
+test "a leak that's seen on the way out fails a sheet that was closed as passed" {
+  tab = open_at_walk()
+  answer(tab, "ccccccc")
+  press(tab, "Finish the round")
+  unseal_and_close(tab)
+  expect shown(tab, ".stamp") == "Passed"
+  note_leak(tab, "Nursery, Third floor")
+  expect shown(tab, ".stamp") == "Failed"
+  expect shown(tab, ".leak").ends_with(", after the sheet was closed.")
+}
