@@ -35,7 +35,12 @@ h1, h2, h3, .caption, button {
   text-transform: uppercase;
 }
 
+p { margin: 0 }
+
 button { min-height: 2.75rem; font-size: 1rem }
+:where(.paper, dialog) button:where(:not([class]), .small, .large, .end):where(:not(.primary)) { border: 1.5px solid; background: none }
+:where(.paper, dialog) button:where(:not([class]), .small, .large, .end):where(:not(.primary):enabled):hover { background: #0000000f }
+.stack > button { align-self: stretch; width: 100% }
 button.large { min-height: 3.75rem; padding-inline: 1.5rem; font-size: 1.25rem; white-space: normal }
 
 .caption { color: var(--faint); font-size: 0.8rem }

@@ -3,7 +3,7 @@ import ./house { House }
 import ./pace { Pace }
 import ./sheet { Job, Sheet }
 
-const sample_address = "9 Tallow Chandlers Row (a sample house)"
+const sample_address = "9 Sample Terrace, Soothill"
 
 // Its times are short, so that it can be tried from an armchair.
 pub fn sample(number: Int) -> Sheet {
