@@ -68,3 +68,17 @@ test "two tabs work on one sheet, and neither loses the other's marks" {
       == "Drawing room | Failed | 2 of 7 checked 2 seals in"
   }
 }
+
+test "the drawing shows the marks, the called stop, the seals and what's out of reach" {
+  tab = open_at_walk()
+  answer(tab, "cns")
+  wait(95s)  // That leaves 46 seconds, for legs of 20, 10, 20 and 20.
+  expect shown(tab, ".spot.clear") == "Parlour hearth"
+  expect shown(tab, ".spot.no_access") == "Hall cupboard"
+  expect shown(tab, ".spot.smoke") == "Drawing room"
+  expect shown(tab, ".spot.here") == "Main bedroom"
+  expect shown(tab, ".spot.late") == "Stack in the loft | Nursery"
+  press(tab, "Smoke has gone")
+  press(tab, "Chimney pot removed")
+  expect tab.count(css("svg .seal")) == 1 and tab.count(css("svg .seal.bottom")) == 1
+}

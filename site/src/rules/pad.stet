@@ -3,6 +3,9 @@ import ./house { House }
 import ./pace { Pace }
 import ./sheet { Job, Sheet }
 
+pub const bottom_seal = "Fireplace opening"
+pub const top_seal = "Chimney pot"
+
 const sample_address = "9 Sample Terrace, Soothill"
 
 // Its times are short, so that it can be tried from an armchair.
@@ -23,7 +26,7 @@ pub fn sample(number: Int) -> Sheet {
   }
 
   times = Pace { warming: 30, smoke: 150, per_flight: 10, per_look: 10 }
-  Sheet(number, job, times, rooms, ["Fireplace opening", "Chimney pot", "Soot door"])
+  Sheet(number, job, times, rooms, [bottom_seal, top_seal, "Soot door"])
 }
 
 pub fn is_sample(form: Sheet) -> Bool { form.job.address == sample_address }
@@ -36,7 +39,7 @@ pub fn blank(number: Int, last: Sheet) -> Sheet {
     (Job { sweep: last.job.sweep }, last.pace)
   }
 
-  Sheet(number, job, times, House(), ["Fireplace opening", "Chimney pot"])
+  Sheet(number, job, times, House(), [bottom_seal, top_seal])
 }
 
 // Starts again on a flue that has been tested before, as after a repair.

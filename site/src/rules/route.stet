@@ -48,3 +48,8 @@ pub fn legs(form: Sheet) -> List<Int> {
 pub fn outlook(form: Sheet, now: Moment) -> Forecast {
   forecast(legs(form), if form.is_in_round() { smoke_left(form, now) } else { form.pace.smoke })
 }
+
+// Returns the stops of a running round that its smoke won't last for.
+pub fn out_of_reach(form: Sheet, now: Moment) -> List<Place> {
+  if form.is_in_round() { stops(form)[outlook(form, now).reachable..] } else { [] }
+}

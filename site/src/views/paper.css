@@ -25,7 +25,7 @@
 .paper::before { content: ""; height: 0.9rem; margin: 0 calc(var(--margin) * -1) -0.3rem; border-bottom: 2px dotted var(--rule) }
 
 header { display: flex; justify-content: space-between; align-items: end; gap: 0.75rem; padding-bottom: 0.5rem; border-bottom: 4px double var(--print) }
-h1 { font-size: 2rem; line-height: 1.1 }
+h1 { margin: 0; font-size: 2rem; line-height: 1.1 }
 .corner { text-align: right; white-space: nowrap }
 .serial { color: var(--red); font: 700 1.5rem/1.2 var(--font-typed) }
 

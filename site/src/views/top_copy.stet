@@ -7,6 +7,7 @@ import ./preparing { Lighting, Sealing, Warming }
 import ./leak { LeakDialog }
 import ./result_bar { ResultBar }
 import ./walk { Walk }
+import ./drawing { Drawing }
 import ./findings { Findings, Outcome }
 import ./review { Closing, Review }
 import ./seal_list { SealList }
@@ -57,6 +58,7 @@ pub view TopCopy() {
         :closed(_) => <Closed/>
       }
     </div>
+    <Drawing form={desk.form} now={desk.now}/>
   </div>
   <ResultBar/>
   <LeakDialog/>
