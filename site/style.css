@@ -92,6 +92,10 @@ button.large { min-height: 3.75rem; padding-inline: 1.5rem; font-size: 1.25rem; 
   .boxes { grid-template-columns: 1fr }
 }
 
+@page { margin: 14mm }
+
 @media print {
+  :root { --font-size: 12px; font-size: 12px }
+  .screen-only { display: none !important }
   body { min-height: 0; background: none }
 }

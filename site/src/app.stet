@@ -1,12 +1,35 @@
 import widgets/dialog
+import widgets/tabs
 
 import ./desk
-import ./views/paper { Paper }
+import ./views/customer_copy { CustomerCopy, PrintButton }
+import ./views/paper { Paper, Ply }
 import ./views/top_copy { TopCopy }
 
 view Page() {
   <main class="light" id="top">
-    <Paper ply={:top} number={desk.form.number}><TopCopy/></Paper>
+    <div class="toolbar screen-only">
+      <tabs.Tabs
+        id="plies"
+        aria-label="Copies"
+        items={Ply.all}
+        selected={paper.uppermost}
+        on.select={paper.turn_to(value)}
+      >
+        view label(ply) { {ply.label} }
+      </tabs.Tabs>
+    </div>
+    <tabs.Panel id="plies">
+      match paper.uppermost {
+        :top => <Paper ply={:top} number={desk.form.number}>
+          <TopCopy key={desk.form.number}/>
+        </Paper>
+        :customer => <Paper ply={:customer} number={desk.form.number}>
+          <div class="row screen-only"><PrintButton/></div>
+          <CustomerCopy form={desk.form} now={desk.now}/>
+        </Paper>
+      }
+    </tabs.Panel>
     <dialog.ConfirmDialog/>
   </main>
 }

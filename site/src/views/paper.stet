@@ -2,8 +2,14 @@
 
 pub table Ply | label: Str | caption: Str {
   top         | "Sheet"    | "White: sweep's copy"
-  customer    | "Customer" | "Yellow: customer's copy"
-  file        | "File"     | "Pink: file copies"
+  customer    | "Record"   | "Yellow: customer's copy"
+}
+
+pub var uppermost = Ply.top
+
+pub fn turn_to(ply: Ply) {
+  @uppermost = ply
+  Window.scroll_to("top")
 }
 
 pub fn serial(number: Int) -> Text { "No. {number.zero_pad(4)}" }

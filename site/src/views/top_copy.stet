@@ -2,6 +2,7 @@
 import ../desk
 import ../rules/sheet { Stage }
 import ./job_details { JobDetails }
+import ./paper
 import ./places { Places }
 import ./preparing { Lighting, Sealing, Warming }
 import ./leak { LeakDialog }
@@ -86,5 +87,11 @@ view Planning() {
 
 view Closed() {
   <Outcome form={desk.form}/>
+  <div class="stack">
+    <p class="lead">"This sheet is closed, with no seal left in the flue."</p>
+    <button class="primary large" on.click={paper.turn_to(:customer)}>
+      "See the customer's copy"
+    </button>
+  </div>
   <Findings form={desk.form}/>
 }

@@ -1,0 +1,45 @@
+import test_tabs { css, wait }
+
+import ./helpers { answer, open_at_walk, press, shown, unseal_and_close }
+
+with test_tabs
+
+const draft = "Draft. This sheet hasn't been closed, so it isn't a record yet."
+
+test "the customer's copy tells what happened, and when" {
+  tab = open_at_walk()
+  wait(6s)
+  answer(tab, "cns")
+  wait(5m)
+  tab.type("Remarks for the customer", "Needs a liner.")
+  unseal_and_close(tab)
+  press(tab, "See the customer's copy")
+  expect not tab.is_visible(draft)
+  expect shown(tab, "dl > div").starts_with(
+    "Customer Mrs Edith Marlowe | Address 9 Sample Terrace, Soothill | Flue tested Parlour open fire, brick flue | Sweep Tom Grimes"
+  )
+  expect shown(tab, ".stamp, .remarks") == "Failed | Needs a liner."
+  expect shown(tab, ".reason").starts_with("Smoke was seen at: Drawing room. Don't use this flue")
+  expect tab.texts(css("tbody tr:has(.entry)")) == [
+    "Parlour hearth Ground floor Clear Round 1, 0:10 after lighting",
+    "Hall cupboard Ground floor No access Round 1, 0:11 after lighting",
+    "Drawing room First floor Smoke seen Round 1, 0:14 after lighting",
+    "Main bedroom Second floor Not checked",
+    "Linen press Second floor Not checked",
+    "Nursery Third floor Not checked",
+    "Stack in the loft Loft Not checked",
+  ]
+  expect shown(tab, ".round")
+    == "Round 1 Warmed for 0:01. Lit Mar 1, 2027, 9:00 AM, and watched for 2:30."
+  expect shown(tab, ".sealed")
+    == "Fireplace opening Fitted 9:00 AM, removed 9:05 AM. | Chimney pot Fitted 9:00 AM, removed 9:05 AM."
+}
+
+test "an open sheet prints as a draft that warns of its seals, with no buttons" {
+  tab = open_at_walk()
+  press(tab, "Record")
+  expect tab.is_visible("Print or save as PDF")
+  tab.set_printing(true)
+  expect tab.is_visible(draft) and not tab.is_visible("Print or save as PDF")
+  expect shown(tab, ".sealed").ends_with("Chimney pot Still in place. Don't light a fire.")
+}
