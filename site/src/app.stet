@@ -1,8 +1,10 @@
 import widgets/dialog
 import widgets/tabs
+import widgets/toasts
 
 import ./desk
 import ./views/customer_copy { CustomerCopy, PrintButton }
+import ./views/file_copies { FileCopies }
 import ./views/paper { Paper, Ply }
 import ./views/top_copy { TopCopy }
 
@@ -28,8 +30,10 @@ view Page() {
           <div class="row screen-only"><PrintButton/></div>
           <CustomerCopy form={desk.form} now={desk.now}/>
         </Paper>
+        :file => <FileCopies/>
       }
     </tabs.Panel>
+    <toasts.ToastList/>
     <dialog.ConfirmDialog/>
   </main>
 }

@@ -8,6 +8,7 @@ import ./rules/sheet { Sheet, Step }
 live saved = storage.slot("sheet", pad.sample(1), area: :unsent)
 
 pub live form = @saved.value
+pub live is_unreadable = @saved.is_unreadable
 
 // This is only for display. Every step reads the clock afresh.
 pub var now = Clock.now()
@@ -17,6 +18,11 @@ pub fn write(step: Step) -> ignorable Bool {
   moment = Clock.now()
   @now = moment
   @saved.change(it => it.apply(step, moment))
+}
+
+// Does nothing if another tab has changed the sheet since `last` was read.
+pub fn exchange(last: Sheet, next: Sheet) {
+  @saved.change((edit it) => if it == last { it = copy next })
 }
 
 live is_timing = @form.stage is :warming(_) or @form.is_in_round()

@@ -49,3 +49,14 @@ pub fn retest(number: Int, earlier: Sheet) -> Sheet {
   job = Job { ..earlier.job, remarks: "" }
   Sheet(number, job, earlier.pace, earlier.house, earlier.seals.map(seal => seal.name[..]))
 }
+
+// Whether a new sheet may take this one's place. A test that has begun has to be closed first,
+// or a new sheet would be a way to lose a leak or forget a seal. The sample is only practice.
+pub fn can_put_away(form: Sheet) -> Bool {
+  claim if result {
+    every seal in form.seals { seal.state is not :fitted(_) }
+  }
+
+  is_unused = form.log.rounds.is_empty() and form.log.marks.is_empty()
+  form.is_closed() or (not form.has_seal_in_place() and (is_unused or is_sample(form)))
+}

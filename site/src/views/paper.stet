@@ -3,6 +3,7 @@
 pub table Ply | label: Str | caption: Str {
   top         | "Sheet"    | "White: sweep's copy"
   customer    | "Record"   | "Yellow: customer's copy"
+  file        | "File"     | "Pink: file copy"
 }
 
 pub var uppermost = Ply.top

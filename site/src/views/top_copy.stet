@@ -1,5 +1,6 @@
 // The sweep's own copy, which shows whatever the test needs of him next.
 import ../desk
+import ../rules/pad
 import ../rules/sheet { Stage }
 import ./job_details { JobDetails }
 import ./paper
@@ -9,6 +10,7 @@ import ./leak { LeakDialog }
 import ./result_bar { ResultBar }
 import ./walk { Walk }
 import ./drawing { Drawing }
+import ./file_copies { StartButton }
 import ./findings { Findings, Outcome }
 import ./review { Closing, Review }
 import ./seal_list { SealList }
@@ -65,7 +67,33 @@ pub view TopCopy() {
   <LeakDialog/>
 }
 
+view Welcome() {
+  <div class="notice stack">
+    <p>
+      <strong>"Get round every room before the smoke thins. "</strong>
+      "This sheet times the test, calls each stop and becomes the customer's record. "
+      "It's filled in for a sample house, with short times, so you can try it from your chair."
+    </p>
+    <div class="row">
+      <button
+        class="primary"
+        disabled={not desk.form.allows(:start_warming)}
+        on.click={desk.write(:start_warming)}
+      >
+        "Try the sample"
+      </button>
+      <StartButton start={:blank} label="Start a blank sheet"/>
+    </div>
+  </div>
+}
+
 view Planning() {
+  if desk.is_unreadable {
+    <p class="notice smoke unreadable">
+      "The saved sheet couldn't be read. If a test was under way, check the flue for seals."
+    </p>
+  }
+  if pad.is_sample(desk.form) { <Welcome/> }
   <JobDetails/>
   <Places/>
   <Times/>
@@ -92,6 +120,10 @@ view Closed() {
     <button class="primary large" on.click={paper.turn_to(:customer)}>
       "See the customer's copy"
     </button>
+    <div class="row">
+      <StartButton start={:blank} label="Start a blank sheet"/>
+      <StartButton start={:retest(desk.form)} label="Test this flue again"/>
+    </div>
   </div>
   <Findings form={desk.form}/>
 }

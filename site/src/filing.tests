@@ -1,0 +1,73 @@
+import test_tabs { BrowserTab, open_tab, wait }
+
+import ./helpers { note_leak, press, shown }
+
+with test_tabs
+
+// Starts a real job at an address, and fails it with a leak in its only place.
+fn start_leaky_job(tab: BrowserTab, address: Str) {
+  press(tab, "Start a blank sheet")
+  tab.type("Address", address)
+  tab.type("New place", "Stove")
+  press(tab, "Add place")
+  note_leak(tab, "Stove, Ground floor")
+}
+
+test "a blank sheet needs a place, and isn't thrown away unasked" {
+  tab = open_tab("/")
+  press(tab, "Start a blank sheet")
+  expect tab.is_disabled("Start warming") and shown(tab, ".verdict") == "Incomplete"
+  expect tab.value("Sweep") == "" and tab.value("Warming time") == "10:00"
+  tab.type("Customer", "Mr Ash")
+  for button in ["File", "Practise on the sample", "Cancel", "Sheet"] { press(tab, button) }
+  expect tab.value("Customer") == "Mr Ash"
+}
+
+test "a test that's under way can't be swapped for a new sheet" {
+  tab = open_tab("/")
+  start_leaky_job(tab, "1 Mill Lane")
+  press(tab, "File")
+  expect tab.is_disabled("Start a blank sheet") and tab.is_disabled("Practise on the sample")
+}
+
+test "closed sheets are filed, and can be found, tested again and deleted" {
+  tab = open_tab("/")
+  for address in ["1 Mill Lane", "2 Kiln Yard"] {
+    start_leaky_job(tab, address)
+    tab.type("Sweep", "Bert")
+    for button in ["Smoke time: more", "Close the sheet", "Close it"] { press(tab, button) }
+  }
+
+  press(tab, "Start a blank sheet")
+  expect tab.value("Sweep") == "Bert" and tab.value("Smoke time") == "5:30"
+  tab.reload()
+  press(tab, "File")
+  expect shown(tab, "tbody tr")
+    == "No. 0003 2 Kiln Yard Mar 1, 2027 Failed | No. 0002 1 Mill Lane Mar 1, 2027 Failed"
+  for button in ["No. 0002", "Test this flue again", "Throw it away"] { press(tab, button) }
+  expect tab.value("Address") == "1 Mill Lane"
+  expect shown(tab, ".serial, .verdict, .tally") == "No. 0005 | Incomplete | 0 of 1 checked"
+  for button in ["File", "No. 0003", "Delete", "Delete it"] { press(tab, button) }
+  expect shown(tab, "tbody button") == "No. 0002"
+}
+
+test "a sheet that can't be filed stays in hand, and is filed at the next try" {
+  tab = open_tab("/")
+  start_leaky_job(tab, "1 Mill Lane")
+  for button in ["Close the sheet", "Close it"] { press(tab, button) }
+  tab.set_storage_full(true)
+  press(tab, "Start a blank sheet")
+  wait(3s)
+  expect tab.is_visible("The sheet couldn't be filed, so it's still in hand.")
+  expect shown(tab, ".serial, .stamp") == "No. 0002 | Failed"
+  tab.set_storage_full(false)
+  press(tab, "Start a blank sheet")
+  expect shown(tab, ".serial") == "No. 0003"
+}
+
+test "the sweep is told if his saved sheet can't be read" {
+  tab = open_tab("/")
+  tab.store(:unsent, "sheet", "soot")
+  tab.reload()
+  expect shown(tab, ".unreadable").starts_with("The saved sheet couldn't be read")
+}

@@ -1,0 +1,1 @@
+.finding { color: var(--tone) }
