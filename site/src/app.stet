@@ -3,13 +3,17 @@ import widgets/tabs
 import widgets/toasts
 
 import ./desk
+import ./screen_lock
+import ./sound { BrowserVoice, SoundSwitch, Voice }
 import ./views/customer_copy { CustomerCopy, PrintButton }
 import ./views/file_copies { FileCopies }
 import ./views/paper { Paper, Ply }
 import ./views/top_copy { TopCopy }
 
+with Voice = BrowserVoice {}
+
 view Page() {
-  <main class="light" id="top">
+  <main class="light" id="top" on.click={sound.wake()}>
     <div class="toolbar screen-only">
       <tabs.Tabs
         id="plies"
@@ -20,6 +24,7 @@ view Page() {
       >
         view label(ply) { {ply.label} }
       </tabs.Tabs>
+      <SoundSwitch/>
     </div>
     <tabs.Panel id="plies">
       match paper.uppermost {

@@ -2,6 +2,7 @@
 import ./house { Place }
 import ./logbook { Logbook, Mark }
 import ./pace { clock_text }
+import ./route
 import ./sheet { Sheet }
 
 pub fn stairs(flights: Int) -> Text {
@@ -34,3 +35,19 @@ pub fn reason(form: Sheet) -> Text {
 }
 
 pub fn names(places: [Place]) -> Text { places.map(place => place.name).join(", ") }
+
+// Returns what's said aloud at this point of the test, for a sweep whose hands are full.
+pub fn call(form: Sheet) -> Text? {
+  if route.called(form) is some(place) {
+    return "{place.name}. {stairs(route.flights_to(form, place))}."
+  }
+
+  match form.stage {
+    :warming(_) => "Warm the flue."
+    :lighting(_) => "Light the smoke."
+    :sealing => "Seal the flue."
+    :walking => "That was the last stop."
+    :review => "The round is over."
+    :planning | :closed(_) => none
+  }
+}

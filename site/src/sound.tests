@@ -1,0 +1,35 @@
+import test_tabs { wait }
+
+import ./helpers { answer, open_at_walk, press }
+
+type SilentVoice {}
+
+SilentVoice is Voice {
+  fn say(self, _words: Str) {}
+  fn hush(self) {}
+}
+
+test "each stage and stop is spoken, and the warning just once"
+    with test_tabs, Voice = SilentVoice {} {
+  answer(open_at_walk(), "cc")
+  wait(3m)
+  expect Voice.say.calls.map(it => it.args.words) == [
+    "Warm the flue.",
+    "Light the smoke.",
+    "Seal the flue.",
+    "Parlour hearth. No stairs.",
+    "Hall cupboard. No stairs.",
+    "Drawing room. Up 1 flight.",
+    "The stops won't fit the smoke.",
+    "The round is over.",
+  ]
+}
+
+test "nothing is spoken once the sound is off, even after a reload"
+    with test_tabs, Voice = SilentVoice {} {
+  tab = open_at_walk()
+  press(tab, "Sound on")
+  tab.reload()
+  answer(tab, "c")
+  expect Voice.say.calls.size == 4 and tab.is_visible("Sound off")
+}
