@@ -38,10 +38,18 @@ h1, h2, h3, .caption, button {
 p { margin: 0 }
 
 button { min-height: 2.75rem; font-size: 1rem }
-:where(.paper, dialog) button:where(:not([class]), .small, .large, .end):where(:not(.primary)) { border: 1.5px solid; background: none }
-:where(.paper, dialog) button:where(:not([class]), .small, .large, .end):where(:not(.primary):enabled):hover { background: #0000000f }
+
+/* An ordinary button is a ruled box, like the rest of the form. */
+:where(.paper, dialog) button:where(:not([class]), .small, .large, .end):where(:not(.primary)) {
+  border: 1.5px solid;
+  background: none;
+
+  &:enabled:hover { background: #0000000f }
+}
+
 .stack > button { align-self: stretch; width: 100% }
 button.large { min-height: 3.75rem; padding-inline: 1.5rem; font-size: 1.25rem; white-space: normal }
+dialog button.large { padding-inline: 0.9rem; font-size: 1.1rem }
 
 .caption { color: var(--faint); font-size: 0.8rem }
 .lead { font-size: 1.15rem }
@@ -68,6 +76,7 @@ button.large { min-height: 3.75rem; padding-inline: 1.5rem; font-size: 1.25rem; 
   text-overflow: ellipsis;
 }
 
+.paper input[type="search"]:enabled { padding-inline-start: 2rem }
 ::placeholder { font-weight: 400 }
 
 /* A grid of ruled boxes, each with a caption in its corner. */
@@ -75,7 +84,7 @@ button.large { min-height: 3.75rem; padding-inline: 1.5rem; font-size: 1.25rem; 
 .boxes > * { display: grid; align-content: start; gap: 0; min-width: 0; margin: 0; padding: 0.4rem 0.6rem 0.6rem; border: solid var(--print); border-width: 0 1px 1px 0 }
 
 .ruled { --row-background: transparent; border: 0; border-radius: 0; background: none }
-.ruled :is(th, td) { padding: 0.4rem 0.25rem; border-color: var(--rule); background: none; font-size: 1rem }
+.ruled :is(th, td) { padding: 0.4rem 0.75rem 0.4rem 0.25rem; border-color: var(--rule); background: none; font-size: 1rem }
 .ruled th, .ruled th button { min-height: 0; color: var(--faint); font: 700 0.8rem var(--font-heading); letter-spacing: 0.05em; text-transform: uppercase }
 
 .notice { padding: 0.6rem 0.8rem; border-left: 4px solid var(--tone, var(--carbon)); background: color-mix(in srgb, var(--tone, var(--carbon)) 9%, transparent) }
@@ -97,5 +106,5 @@ button.large { min-height: 3.75rem; padding-inline: 1.5rem; font-size: 1.25rem; 
 @media print {
   :root { --font-size: 12px; font-size: 12px }
   .screen-only { display: none !important }
-  body { min-height: 0; background: none }
+  html, body { min-height: 0; background: none }
 }

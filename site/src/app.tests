@@ -1,5 +1,7 @@
 import test_tabs { css, open_tab }
 
+import ./helpers { open_at_walk, press }
+
 with test_tabs
 
 test "the page opens on the sample, and keeps what's written on it" {
@@ -10,4 +12,18 @@ test "the page opens on the sample, and keeps what's written on it" {
   for field in fields { tab.type(field, "My {field}") }
   tab.reload()
   for field in fields { expect tab.value(field) == "My {field}" }
+}
+
+test "on a small phone, the three boxes are in reach and nothing runs off the side" {
+  tab = open_at_walk()
+  tab.resize(375, 667)
+  foot = tab.bounding_box(css(".paper > footer"))
+  for box in tab.bounding_boxes(css(".findings button")) {
+    expect box.height >= 80.0 and box.y + box.height <= foot.y
+  }
+
+  for button in ["Clear", "Smoke has gone", "Record", "File"] {
+    press(tab, button)
+    expect not tab.overflows_horizontally(css("html"))
+  }
 }

@@ -30,7 +30,7 @@ test "the customer's copy tells what happened, and when" {
     "Stack in the loft Loft Not checked",
   ]
   expect shown(tab, ".round")
-    == "Round 1 Warmed for 0:01. Lit Mar 1, 2027, 9:00 AM, and watched for 2:30."
+    == "Round 1 Warmed for 0:01. Lit Mar 1, 2027, 9:00 AM, and timed for 2:30."
   expect shown(tab, ".sealed")
     == "Fireplace opening Fitted 9:00 AM, removed 9:05 AM. | Chimney pot Fitted 9:00 AM, removed 9:05 AM."
 }

@@ -1,4 +1,5 @@
-.record > * + * { margin-top: 1.25rem }
+.record { display: grid; grid-template-columns: minmax(0, 1fr); gap: 1.4rem }
+dl { margin: 0 }
 dd { min-height: 1.5rem; margin: 0 }
 .signatures dd { min-height: 2.25rem }
 .remarks { white-space: pre-wrap }

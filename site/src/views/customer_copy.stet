@@ -59,7 +59,7 @@ view Rounds(form: Sheet) {
         <span class="typed">"Round {at + 1} "</span>
         "Warmed for {clock_text(round.warmed_seconds)}. Lit {locale.date_time(round.lit_at)}"
         if round.ended_at is some(end) {
-          ", and watched for {clock_text((end - round.lit_at).seconds())}"
+          ", and timed for {clock_text((end - round.lit_at).seconds())}"
         }
         "."
       </p>

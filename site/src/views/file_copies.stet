@@ -79,7 +79,7 @@ view NewSheet() {
 view Index(on.open: Text) {
   live cards = cabinet.sheets.map((key, form) => card(key, form))
   live columns = [
-    data_table.column("number", "Number"),
+    data_table.column("number", "Number", width: 120),
     data_table.column("address", "Address", cell_class: "wrap"),
     data_table.column("customer", "Customer", cell_class: "wrap"),
     data_table.column("closed", "Closed"),

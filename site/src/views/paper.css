@@ -38,6 +38,9 @@ h2 span { display: inline-block; padding: 0.35rem 0.7rem 0.25rem; background: va
   h1 { font-size: 1.15rem; letter-spacing: 0.02em }
   .serial { font-size: 1rem }
   header .caption { display: none }
+
+  /* While a timer runs, the boxes need the room more than the title does. */
+  .paper:has(:global([role="timer"])) header { display: none }
 }
 
 @media print {

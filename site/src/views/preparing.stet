@@ -48,6 +48,6 @@ pub view Sealing() {
     if not can_walk {
       <p class="hint">"The walk needs at least one seal in place."</p>
     }
-    <button class="ghost" on.click={desk.write(:end_round)}>"The smoke has failed"</button>
+    <button class="ghost" on.click={desk.write(:end_round)}>"Smoke has gone"</button>
   </div>
 }

@@ -23,8 +23,8 @@
 
 @media (max-width: 600px) {
   .findings { grid-template-columns: 1fr 1fr; gap: 0.6rem }
-  .findings button { min-height: 6rem; font-size: 1.15rem }
-  .findings .clear { grid-column: 1 / -1; min-height: 7rem; font-size: 1.5rem }
+  .findings button { min-height: 5.5rem; font-size: 1.15rem }
+  .findings .clear { grid-column: 1 / -1; min-height: 6rem; font-size: 1.35rem }
   .next { flex-basis: 100% }
   .row button { flex: 1; font-size: 0.9rem }
 }
