@@ -19,9 +19,10 @@ pub action start_sheet(start: Start) {
 
   last = copy desk.form
   if not await put_away(last) { return }
-  number = 1 + max(last.number, @sheets.values().map(form => form.number).max() else 0)
+  used = @sheets.values() + [last]
+  number = 1 + (used.map(form => form.number).max() else 0)
   next = match start {
-    :blank => pad.blank(number, last)
+    :blank => pad.blank(number, used)
     :sample => pad.sample(number)
     :retest(earlier) => pad.retest(number, earlier)
   }
@@ -43,7 +44,7 @@ fn put_away(form: Sheet) -> Bool {
     return @drawer.is_saved
   }
 
-  if pad.is_sample(form) and form.house == pad.sample(1).house { return true }
+  if form == pad.sample(form.number) { return true }
   detail = "It hasn't been closed, so it won't be filed."
   await dialog.confirm(
     "Throw away the sheet in hand?",

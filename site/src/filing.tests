@@ -38,7 +38,7 @@ test "closed sheets are filed, and can be found, tested again and deleted" {
     for button in ["Smoke time: more", "Close the sheet", "Close it"] { press(tab, button) }
   }
 
-  press(tab, "Start a blank sheet")
+  for button in ["File", "Practise on the sample", "Start a blank sheet"] { press(tab, button) }
   expect tab.value("Sweep") == "Bert" and tab.value("Smoke time") == "5:30"
   tab.reload()
   press(tab, "File")
@@ -46,7 +46,7 @@ test "closed sheets are filed, and can be found, tested again and deleted" {
     == "No. 0003 2 Kiln Yard Mar 1, 2027 Failed | No. 0002 1 Mill Lane Mar 1, 2027 Failed"
   for button in ["No. 0002", "Test this flue again", "Throw it away"] { press(tab, button) }
   expect tab.value("Address") == "1 Mill Lane"
-  expect shown(tab, ".serial, .verdict, .tally") == "No. 0005 | Incomplete | 0 of 1 checked"
+  expect shown(tab, ".serial, .verdict, .tally") == "No. 0006 | Incomplete | 0 of 1 checked"
   for button in ["File", "No. 0003", "Delete", "Delete it"] { press(tab, button) }
   expect shown(tab, "tbody button") == "No. 0002"
 }

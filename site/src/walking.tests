@@ -82,3 +82,25 @@ test "the drawing shows the marks, the called stop, the seals and what's out of 
   press(tab, "Chimney pot removed")
   expect tab.count(css("svg .seal")) == 1 and tab.count(css("svg .seal.bottom")) == 1
 }
+
+test "a leak isn't dropped in silence when another tab has removed its place" {
+  tab = open_tab("/")
+  press(tab, "Note a leak")
+  tab.type(css("dialog select"), "Nursery, Third floor")
+  press(open_tab("/"), "Remove Nursery")
+  press(tab, "Record leak")
+  expect tab.is_disabled("Record leak")
+}
+
+test "the test goes on, and the smoke still ends, when the device is full" {
+  tab = open_at_walk()
+  tab.set_storage_full(true)
+  answer(tab, "cs")
+  wait(3m)
+  expect shown(tab, ".stamp, .tally") == "Failed | 2 of 7 checked 2 seals in"
+}
+
+test "nothing that's pressed at random during a walk breaks the page" {
+  set_time_limit(120s)
+  open_at_walk().run_random_steps(80)
+}

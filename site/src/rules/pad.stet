@@ -31,15 +31,12 @@ pub fn sample(number: Int) -> Sheet {
 
 pub fn is_sample(form: Sheet) -> Bool { form.job.address == sample_address }
 
-// The sweep's name and his times carry over from the last sheet, unless that was the sample.
-pub fn blank(number: Int, last: Sheet) -> Sheet {
-  (job, times) = if is_sample(last) {
-    (Job {}, Pace {})
-  } else {
-    (Job { sweep: last.job.sweep }, last.pace)
-  }
-
-  Sheet(number, job, times, House(), [bottom_seal, top_seal])
+// The sweep's name and his times carry over from the newest sheet that wasn't practice.
+pub fn blank(number: Int, earlier: [Sheet]) -> Sheet {
+  real = earlier.filter(form => not is_sample(form))
+  newest = real.max_by(form => form.number)
+  job = Job { sweep: newest?.job.sweep else "" }
+  Sheet(number, job, newest?.pace else Pace {}, House(), [bottom_seal, top_seal])
 }
 
 // Starts again on a flue that has been tested before, as after a repair.

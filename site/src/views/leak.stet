@@ -14,8 +14,10 @@ var note = ""
 pub fn ask(about: Int?) { (@is_asking, @place, @note) = (true, about, "") }
 
 fn record() {
-  desk.write(:mark(@place else return, :smoke, @note.trim()))
-  @is_asking = false
+  is_taken = desk.write(:mark(@place else return, :smoke, @note.trim()))
+
+  // It's refused only if another tab has removed the place, and then he has to choose again.
+  if is_taken { @is_asking = false } else { @place = none }
 }
 
 live sheet_number = desk.form.number
