@@ -49,9 +49,13 @@ pub type Sheet {
   pub readonly log: Logbook,
   pub readonly stage: Stage,
 }
+  // The customer is never left with a record of a flue that's still sealed.
   claim if @stage is :closed(_) {
     every seal in @seals { seal.state is not :fitted(_) }
   }
+  // A place that's added later can't inherit a mark.
+  claim every mark in @log.marks { mark.place < @house.next_id }
+  // No step loses a leak, or the fact that a seal was fitted.
   claim every method { keeps_leaks(old @log, @log) }
   claim every method { keeps_fitted(old @seals, @seals) }
 
@@ -86,7 +90,7 @@ pub fn Sheet.step_due(self, now: Moment) -> Step? {
 pub fn Sheet.allows(self, step: Step) -> Bool {
   match step {
     :mark(place, :smoke, _) => @house.has(place)
-    :mark(_, _, _) | :put_off(_) => @stage is :walking
+    :mark(place, _, _) | :put_off(place) => @house.has(place) and @stage is :walking
     :take_back(_) => @stage is :walking | :review
     :set_job(_) | :set_pace(_) => not @is_closed()
     :add_place(name, _) | :seal(name, _) => not @is_closed() and not name.is_blank()
@@ -114,10 +118,26 @@ pub fn Sheet.apply(edit self, step: Step, now: Moment) -> Bool {
     }
   }
 
+  // And at such a time, the tick is taken.
   claim if step is :mark(place, finding, _)
       and old @log.stops_left().has(place)
       and @house.has(place) {
     if old (@stage is :walking and @log.is_smoking(now)) { result and @log.has(place, finding) }
+  }
+
+  // A round lasts for the sweep's own smoke time, and calls just the places that are unchecked.
+  claim if step is :light and result {
+    @log.rounds.last() is some(round)
+      and round.lit_at == now
+      and round.thins_at == now + 1s * @pace.smoke
+      and every place in @house.places {
+        @log.stops_left().has(place.id) != @log.is_checked(place.id)
+      }
+  }
+
+  // Only lighting more smoke makes more time.
+  claim step is :light or every time: Moment {
+    if @log.is_smoking(time) { (old @log).is_smoking(time) }
   }
 
   // A leak is taken at every stage, and fails the flue.
@@ -135,10 +155,12 @@ pub fn Sheet.apply(edit self, step: Step, now: Moment) -> Bool {
     if seal.state is :fitted(_) and step != :seal(seal.name, :remove) { @seals.has(seal) }
   }
 
+  // Between rounds, a seal is all that can stop the sheet from closing.
   claim if step is :close and old (@stage is :planning | :review) {
     @is_closed() == every seal in @seals { seal.state is not :fitted(_) }
   }
 
+  // A closed sheet takes nothing but a leak.
   claim if old @is_closed() and step is not :mark(_, :smoke, _) { not result }
 
   if not @allows(step) { return false }
