@@ -13,7 +13,7 @@ import ./views/top_copy { TopCopy }
 with Voice = BrowserVoice {}
 
 view Page() {
-  <main class="light" id="top" on.click={sound.wake()}>
+  <main class="light" id="top">
     <div class="toolbar screen-only">
       <tabs.Tabs
         id="plies"

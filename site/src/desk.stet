@@ -33,7 +33,16 @@ task keep_time {
 
   loop {
     @now = Clock.now()
-    if @form.step_due(@now) is some(step) { write(step) }
+
+    // allow(stops-itself): Once the timer has run out, there's nothing left to time.
+    if @form.step_due(@now) is not none { catch_up() }
     await sleep(250ms)
   }
+}
+
+// This asks the newest saved sheet what's due. A tab that has been asleep may be a round behind,
+// and mustn't end the one that's running now.
+fn catch_up() {
+  moment = Clock.now()
+  @saved.change(it => if it.step_due(moment) is some(step) { _ = it.apply(step, moment) })
 }

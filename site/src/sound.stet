@@ -50,8 +50,10 @@ task warn {
   signal("The stops won't fit the smoke.", urgent)
 }
 
-// A browser starts or resumes sound only after a press, so the page calls this at each one.
-pub action wake() {
+// A browser starts or resumes sound only after a press.
+task hear_presses { document.on_click(_ => wake()) }
+
+action wake() {
   restart if running
 
   if @audio is none and window.supports("AudioContext") { @audio = AudioContext() }

@@ -104,3 +104,20 @@ test "nothing that's pressed at random during a walk breaks the page" {
   set_time_limit(120s)
   open_at_walk().run_random_steps(80)
 }
+
+test "a tab that slept through the first round doesn't end the second" {
+  tab = open_at_walk()
+  first_round = tab.stored(:unsent, "sheet")
+  wait(2m)
+  for button in [
+    "Smoke has gone", "Start round 2", "It's warm enough", "Smoke is lit", "Start the walk",
+  ] {
+    press(tab, button)
+  }
+
+  second_round = tab.stored(:unsent, "sheet")
+  tab.store(:unsent, "sheet", first_round)
+  tab.store(:unsent, "sheet", second_round, is_heard: false)
+  wait(1m)
+  expect tab.is_visible("Round 2") and shown(tab, ".called") == "Parlour hearth"
+}

@@ -34,7 +34,7 @@ pub fn is_sample(form: Sheet) -> Bool { form.job.address == sample_address }
 // The sweep's name and his times carry over from the newest sheet that wasn't practice.
 pub fn blank(number: Int, earlier: [Sheet]) -> Sheet {
   real = earlier.filter(form => not is_sample(form))
-  newest = real.max_by(form => form.number)
+  newest: read Sheet? = real.max_by(form => form.number)
   job = Job { sweep: newest?.job.sweep else "" }
   Sheet(number, job, newest?.pace else Pace {}, House(), [bottom_seal, top_seal])
 }

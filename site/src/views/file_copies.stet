@@ -38,14 +38,14 @@ fn card(key: Str, form: Sheet) -> Card {
 pub view FileCopies() {
   var opened = ""
 
-  filed = cabinet.sheets.get(@opened)
+  filed: read Sheet? = cabinet.sheets.get(@opened)
 
   <Paper ply={:file} number={filed?.number}>
     if filed is some(form) {
       <div class="row screen-only">
         <button autofocus on.click={@opened = ""}>"All sheets"</button>
         <PrintButton/>
-        <StartButton start={:retest(form)} label="Test this flue again"/>
+        <StartButton start={:retest(copy form)} label="Test this flue again"/>
         <button class="end" on.click={cabinet.delete(@opened)}>"Delete"</button>
       </div>
       <CustomerCopy form={form} now={desk.now}/>
