@@ -58,6 +58,7 @@ test "the sheet closes only when every fitted seal is out" {
   press(tab, "Fireplace opening removed")
   expect tab.is_disabled("Close the sheet") and shown(tab, ".still-in").ends_with(": Chimney pot.")
   press(tab, "Chimney pot removed")
+  for button in ["Close the sheet", "Cancel"] { press(tab, button) }
   expect tab.is_enabled("Close the sheet")
   press(tab, "Chimney pot removed")
   expect tab.is_disabled("Close the sheet")

@@ -1,4 +1,4 @@
-import test_tabs { open_tab, wait }
+import test_tabs { css, open_tab, wait }
 
 import ./helpers { open_at_sealing, press, shown }
 
@@ -44,4 +44,11 @@ test "the walk waits for a seal, which can't be unticked or dropped" {
   press(tab, "Air brick fitted")
   expect tab.is_enabled("Start the walk")
   expect tab.is_disabled("Air brick fitted") and not tab.is_visible("Drop Air brick")
+}
+
+test "the gauge draws the smoke that's left and the walk on one scale" {
+  tab = open_at_sealing()
+  wait(29.5s)  // That leaves 120 of the 150 seconds, and the walk needs 110.
+  expect (tab.attribute(css(".gauge .left"), "style") else "").contains("80")
+  expect (tab.attribute(css(".gauge .needed"), "style") else "").contains("73.3")
 }

@@ -43,3 +43,22 @@ test "an open sheet prints as a draft that warns of its seals, with no buttons" 
   expect tab.is_visible(draft) and not tab.is_visible("Print or save as PDF")
   expect shown(tab, ".sealed").ends_with("Chimney pot Still in place. Don't light a fire.")
 }
+
+test "each round has its own times, and a failed record still names what was missed" {
+  tab = open_at_walk()
+  answer(tab, "scccc")
+  for button in ["Smoke has gone", "Start round 2"] { press(tab, button) }
+  wait(1m)
+  for button in ["Smoke is lit", "Start the walk", "Clear", "Smoke has gone", "Record"] {
+    press(tab, button)
+  }
+
+  expect tab.texts(css(".round")) == [
+    "Round 1 Warmed for 0:01. Lit Mar 1, 2027, 9:00 AM, and timed for 0:11.",
+    "Round 2 Warmed for 0:30. Lit Mar 1, 2027, 9:01 AM, and timed for 0:03.",
+  ]
+  expect tab.texts(css("tr", showing: "Nursery"))
+    == ["Nursery Third floor Clear Round 2, 0:02 after lighting"]
+  expect shown(tab, ".reason")
+    .ends_with("Not checked while there was smoke to see: Stack in the loft.")
+}

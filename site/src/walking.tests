@@ -20,6 +20,8 @@ test "each stop is called with its stairs, and the last clear passes the flue" {
 test "a double tap clears only one room" {
   tab = open_at_walk()
   tab.double_click("Clear")
+  wait(0.4s)
+  tab.click("Clear")
   expect shown(tab, ".called") == "Hall cupboard"
 }
 
