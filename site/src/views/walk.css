@@ -1,5 +1,6 @@
 .way { font-size: 1rem }
 .called { font-size: clamp(1.9rem, 5vw, 2.75rem); line-height: 1.1; letter-spacing: -0.03em; animation: called 0.9s }
+.called.long { font-size: clamp(1.3rem, 4vw, 2rem) }
 @keyframes called { from { background: var(--highlighter) } }
 
 .findings { display: grid; grid-template-columns: repeat(3, 1fr); gap: 0.75rem; transition: opacity 0.15s }

@@ -38,7 +38,9 @@ view Call(place: Place) {
     <p class="caption way">
       "{place.floor.label} · {wording.stairs(route.flights_to(desk.form, place))}"
     </p>
-    <p class="typed called" key={place.id}>{place.name}</p>
+    <p class="typed called" class.long={place.name.char_count() > 18} key={place.id}>
+      {place.name}
+    </p>
   </div>
   <div class="findings" class.resting={tick.running}>
     <button class="plain clear" on.click={tick(:clear)}>
