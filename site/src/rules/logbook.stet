@@ -70,6 +70,14 @@ pub fn Logbook.unchecked(self, places: [Place]) -> List<Place> {
 
 // Whether a place has been on a round or has leaked, which makes it a part of the record.
 pub fn Logbook.mentions(self, place: Int) -> Bool {
+  claim every round in @rounds {
+    if round.stops.has(place) { result }
+  }
+
+  claim every mark in @marks {
+    if mark.place == place and mark.finding == :smoke { result }
+  }
+
   @rounds.any(round => round.stops.has(place)) or @has(place, :smoke)
 }
 

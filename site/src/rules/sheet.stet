@@ -66,7 +66,19 @@ pub fn Sheet.new(number: Int, job: Job, pace: Pace, house: House, seal_names: [S
   Sheet { number, job, pace, house, seals: planned, log: Logbook(), stage: :planning }
 }
 
-pub fn Sheet.verdict(self) -> Verdict { @log.verdict(@house.places) }
+pub fn Sheet.verdict(self) -> Verdict {
+  // Nobody is told that their flue has passed when one of their rooms wasn't seen under smoke.
+  claim if result == :passed {
+    every place in @house.places {
+      any mark in @log.marks {
+        mark.place == place.id
+          and any round in @log.rounds { round.lit_at <= mark.at < round.thins_at }
+      }
+    }
+  }
+
+  @log.verdict(@house.places)
+}
 
 pub fn Sheet.unchecked(self) -> List<Place> { @log.unchecked(@house.places) }
 
