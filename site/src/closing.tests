@@ -1,6 +1,6 @@
 import test_tabs { css, wait }
 
-import ./helpers { answer, note_leak, open_at_walk, press, shown, unseal_and_close }
+import ./helpers { answer, note_leak, open_at_walk, press, shown, unseal_and_close, walk_again }
 
 with test_tabs
 
@@ -38,6 +38,19 @@ test "a tick can be taken back, but a leak can't" {
   expect tab.count(css("button", text: "Take back")) == 2
   press(tab, "Take back Parlour hearth")
   expect shown(tab, ".call") == "Ground floor · Down 1 flight Parlour hearth"
+}
+
+test "taking back a tick in round 2 shows round 1's finding again" {
+  tab = open_at_walk()
+  answer(tab, "cn")
+  walk_again(tab)
+  answer(tab, "c")
+  expect tab.count(css("button", text: "Take back")) == 1
+  press(tab, "Take back Hall cupboard")
+  expect tab.texts(css("tbody tr:has(.entry)"))[..2] == [
+    "Parlour hearth Ground floor Clear Round 1, 0:04 after lighting",
+    "Hall cupboard Ground floor No access Round 1, 0:05 after lighting",
+  ]
 }
 
 test "a place that's added after a pass has to be checked too" {

@@ -26,6 +26,15 @@ pub fn open_at_walk() -> BrowserTab {
   tab
 }
 
+// Ends the first round early, and goes on to the second round's walk, two seconds into its smoke.
+pub fn walk_again(tab: BrowserTab) {
+  for button in [
+    "Smoke has gone", "Start round 2", "It's warm enough", "Smoke is lit", "Start the walk",
+  ] {
+    press(tab, button)
+  }
+}
+
 // Answers a stop for each letter: c for clear, s for smoke seen and n for no access.
 pub fn answer(tab: BrowserTab, letters: Str) {
   for letter in letters.chars {

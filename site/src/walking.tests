@@ -1,6 +1,6 @@
 import test_tabs { css, open_tab, wait }
 
-import ./helpers { answer, note_leak, open_at_walk, press, shown }
+import ./helpers { answer, note_leak, open_at_walk, press, shown, walk_again }
 
 with test_tabs
 
@@ -111,12 +111,7 @@ test "a tab that slept through the first round doesn't end the second" {
   tab = open_at_walk()
   first_round = tab.stored(:unsent, "sheet")
   wait(2m)
-  for button in [
-    "Smoke has gone", "Start round 2", "It's warm enough", "Smoke is lit", "Start the walk",
-  ] {
-    press(tab, button)
-  }
-
+  walk_again(tab)
   second_round = tab.stored(:unsent, "sheet")
   tab.store(:unsent, "sheet", first_round)
   tab.store(:unsent, "sheet", second_round, is_heard: false)

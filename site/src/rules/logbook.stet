@@ -153,6 +153,11 @@ pub fn Logbook.mark(edit self, place: Int, finding: Finding, now: Moment, note: 
 
 // Undoes a slip of the thumb in the latest round, unless it was a leak.
 pub fn Logbook.take_back(edit self, place: Int) {
+  claim every mark in old @marks {
+    @marks.has(mark)
+      != (mark.place == place and mark.round == @rounds.size - 1 and mark.finding != :smoke)
+  }
+
   latest = @rounds.size - 1
   @marks.retain(mark => mark.finding == :smoke or mark.place != place or mark.round != latest)
 }

@@ -67,4 +67,15 @@ test "a stop that's taken back is called again, and one that's put off comes las
   expect log.stops_left() == [0, 2, 3, 1]
 }
 
+test "taking back a mark leaves those of earlier rounds" {
+  var log = lit()
+  expect log.mark(0, :clear, at(110))
+  expect log.mark(1, :no_access, at(120))
+  first_round = copy log.marks
+  log.light(places, 0, 60s, at(200))
+  expect log.mark(1, each(Finding.clear, Finding.no_access), at(210))
+  for place in places { log.take_back(place.id) }
+  expect log.marks == first_round and log.stops_left() == [1, 2, 3]
+}
+
 expect Logbook().verdict([]) == :incomplete

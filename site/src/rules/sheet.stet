@@ -2,7 +2,7 @@
 import json { Json }
 
 import ./house { Correction, Floor, House, Place }
-import ./logbook { Finding, Logbook, Verdict, keeps_leaks }
+import ./logbook { Finding, Logbook, Mark, Verdict, keeps_leaks }
 import ./pace { Pace }
 import ./seals { Seal, SealStep, keeps_fitted }
 
@@ -135,6 +135,31 @@ pub fn Sheet.apply(edit self, step: Step, now: Moment) -> Bool {
       and old @log.stops_left().has(place)
       and @house.has(place) {
     if old (@stage is :walking and @log.is_smoking(now)) { result and @log.has(place, finding) }
+  }
+
+  // A mark leaves the record just when it's a Clear or a No access from the latest round, and is
+  // taken back on the walk or in the review.
+  claim every mark in old @log.marks {
+    @log.marks.has(mark)
+      != (step == :take_back(mark.place)
+        and mark.finding != :smoke
+        and mark.round == old @log.rounds.size - 1
+        and old (@stage is :walking | :review))
+  }
+
+  // So no step undoes the work of an earlier round, and sends the sweep back to a room for nothing.
+  claim every mark in old @log.marks {
+    if mark.finding == :clear and mark.round != old @log.rounds.size - 1 {
+      @log.is_checked(mark.place) and not @log.stops_left().has(mark.place)
+    }
+  }
+
+  // A tick writes one mark, which says what he said. No other step writes any.
+  claim if step is :mark(place, finding, note) and result {
+    round = if old @log.is_smoking(now) { some(@log.rounds.size - 1) } else { none }
+    @log.marks == old @log.marks + [Mark { place, finding, at: now, round, note }]
+  } else {
+    every mark in @log.marks { (old @log.marks).has(mark) }
   }
 
   // A round lasts for the sweep's own smoke time, and calls just the places that are unchecked.
