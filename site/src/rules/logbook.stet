@@ -54,6 +54,8 @@ pub fn Logbook.is_smoking(self, now: Moment) -> Bool {
 }
 
 pub fn Logbook.has(self, place: Int, finding: Finding) -> Bool {
+  claim result == any mark in @marks { mark.place == place and mark.finding == finding }
+
   @marks.any(mark => mark.place == place and mark.finding == finding)
 }
 

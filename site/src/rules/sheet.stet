@@ -67,6 +67,18 @@ pub fn Sheet.new(number: Int, job: Job, pace: Pace, house: House, seal_names: [S
 }
 
 pub fn Sheet.verdict(self) -> Verdict {
+  spec has_leak = any mark in @log.marks { mark.finding == :smoke }
+  spec is_all_clear = every place in @house.places {
+    any mark in @log.marks { mark.place == place.id and mark.finding == :clear }
+  }
+
+  claim (result == :failed) == has_leak
+  claim (result == :passed) == (is_all_clear and not has_leak and @house.places.size > 0)
+
+  // An incomplete result always leaves the sweep something to do about it.
+  claim (result == :incomplete)
+    == (not has_leak and (@house.places.is_empty() or not @unchecked().is_empty()))
+
   // Nobody is told that their flue has passed when one of their rooms wasn't seen under smoke.
   claim if result == :passed {
     every place in @house.places {
@@ -80,7 +92,11 @@ pub fn Sheet.verdict(self) -> Verdict {
   @log.verdict(@house.places)
 }
 
-pub fn Sheet.unchecked(self) -> List<Place> { @log.unchecked(@house.places) }
+pub fn Sheet.unchecked(self) -> List<Place> {
+  claim result == @house.places.filter(place => not @log.is_checked(place.id))
+
+  @log.unchecked(@house.places)
+}
 
 pub fn Sheet.is_closed(self) -> Bool { @stage is :closed(_) }
 

@@ -14,6 +14,16 @@ fn cottage() -> Sheet {
 
 fn at(seconds: Int) -> Moment { Moment.from_seconds(seconds) }
 
+// The smoke runs from second 0 to second 100, and the pot is sealed.
+fn walking() -> Sheet {
+  var sheet = cottage()
+  for step in [Step.start_warming, :stop_warming, :light, :seal("pot", :fit), :start_walk] {
+    expect sheet.apply(step, at(0))
+  }
+
+  sheet
+}
+
 test "the stages come in order, and the timers end their own" {
   var sheet = cottage()
   expect not sheet.apply(:light, at(0))
@@ -30,13 +40,26 @@ test "the stages come in order, and the timers end their own" {
 }
 
 test "a longer smoke time doesn't stretch a round that's already lit" {
-  var sheet = cottage()
-  for step in [Step.start_warming, :stop_warming, :light, :seal("pot", :fit), :start_walk] {
-    expect sheet.apply(step, at(0))
-  }
-
+  var sheet = walking()
   expect sheet.apply(:set_pace(Pace { smoke: 900 }), at(99))
   expect not sheet.apply(:mark(0, :clear, ""), at(100))
+}
+
+test "the result counts every place, the first and the last included" {
+  var sheet = walking()
+  missed = each(0..3)
+  for place in 0..3 {
+    if place != missed { expect sheet.apply(:mark(place, :clear, ""), at(1)) }
+  }
+
+  expect sheet.verdict() == :incomplete
+  (finding, verdict) = each(
+    (Finding.clear, Verdict.passed),
+    (Finding.smoke, Verdict.failed),
+    (Finding.no_access, Verdict.incomplete),
+  )
+  expect sheet.apply(:mark(missed, finding, ""), at(2))
+  expect sheet.verdict() == verdict
 }
 
 test "a sheet agrees with a plain model of the brief" (deeds: List<Deed>) {
