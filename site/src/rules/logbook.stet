@@ -50,6 +50,11 @@ pub spec fn keeps_leaks(was: Logbook, now: Logbook) -> Bool {
 pub fn Logbook.new() -> Logbook { Logbook {} }
 
 pub fn Logbook.is_smoking(self, now: Moment) -> Bool {
+  claim result == any at in 0..@rounds.size {
+    round = @rounds[at]
+    at == @rounds.size - 1 and round.ended_at is none and round.lit_at <= now < round.thins_at
+  }
+
   @rounds.last() is some(round) and round.ended_at is none and round.lit_at <= now < round.thins_at
 }
 

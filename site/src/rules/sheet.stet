@@ -53,6 +53,9 @@ pub type Sheet {
   claim if @stage is :closed(_) {
     every seal in @seals { seal.state is not :fitted(_) }
   }
+  // A round is open during sealing and the walk, and at no other stage.
+  claim (@log.rounds.last() is some(round) and round.ended_at is none)
+    == (@stage is :sealing | :walking)
   // A place that's added later can't inherit a mark.
   claim every mark in @log.marks { mark.place < @house.next_id }
   // No step loses a leak, or the fact that a seal was fitted.
@@ -108,6 +111,15 @@ pub fn Sheet.has_seal_in_place(self) -> Bool { @seals.any(seal => seal.is_in_pla
 
 // Returns the step that a timer has made due, if one has.
 pub fn Sheet.step_due(self, now: Moment) -> Step? {
+  claim (result == some(Step.end_round))
+    == (@stage is :sealing | :walking and not @log.is_smoking(now))
+  claim if @stage is :warming(since) and since <= now {
+    (result == some(Step.stop_warming)) == (now - since >= 1s * @pace.warming)
+  }
+
+  // A timer does nothing else, and what it does is never refused.
+  claim if result is some(step) { step is :end_round | :stop_warming and @allows(step) }
+
   match @stage {
     :warming(since) if (now - since).seconds() >= @pace.warming => :stop_warming
     :sealing | :walking if not @log.is_smoking(now) => :end_round
@@ -130,6 +142,26 @@ pub fn Sheet.allows(self, step: Step) -> Bool {
     :start_walk => @stage is :sealing and @has_seal_in_place()
     :end_round => @is_in_round()
     :close => @is_at_rest() and not @has_seal_in_place()
+  }
+}
+
+// The order of the stages. A step that's out of turn leaves the sheet at the stage that it was at.
+spec fn is_next_stage(was: Sheet, step: Step, now: Moment, next: Stage) -> Bool {
+  is_sealed = any seal in was.seals { seal.state is :fitted(_) }
+  has_missed = any place in was.house.places { not was.log.is_checked(place.id) }
+  match (was.stage, step) {
+    (:planning | :review, :start_warming) if has_missed => next == :warming(now)
+    (:warming(_), :stop_warming) => next is :lighting(_)
+    (:warming(_) | :lighting(_), :stand_down) => if was.log.rounds.is_empty() {
+      next is :planning
+    } else {
+      next is :review
+    }
+    (:lighting(_), :light) => next is :sealing
+    (:sealing, :start_walk) if is_sealed => next is :walking
+    (:sealing | :walking, :end_round) => next is :review
+    (:planning | :review, :close) if not is_sealed => next == :closed(now)
+    else => next == was.stage
   }
 }
 
@@ -192,6 +224,18 @@ pub fn Sheet.apply(edit self, step: Step, now: Moment) -> Bool {
   claim step is :light or every time: Moment {
     if @log.is_smoking(time) { (old @log).is_smoking(time) }
   }
+
+  // Once he says that the smoke has gone, no timer is running, whatever the clock reads later.
+  claim if step is :end_round {
+    every time: Moment { not @log.is_smoking(time) }
+  }
+
+  // Nothing else cuts a round short.
+  claim step is :end_round or every time: Moment {
+    if (old @log).is_smoking(time) { @log.is_smoking(time) }
+  }
+
+  claim is_next_stage(old self, step, now, @stage)
 
   // A leak is taken at every stage, and fails the flue.
   claim if step is :mark(place, :smoke, _) and old @house.has(place) {

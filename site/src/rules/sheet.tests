@@ -45,6 +45,14 @@ test "a longer smoke time doesn't stretch a round that's already lit" {
   expect not sheet.apply(:mark(0, :clear, ""), at(100))
 }
 
+test "ending a round early stops its timer, so a later leak is outside it" {
+  var sheet = walking()
+  expect sheet.apply(:end_round, at(10))
+  expect not sheet.log.is_smoking(at(each(5, 10, 11)))
+  expect sheet.apply(:mark(0, :smoke, ""), at(11))
+  expect sheet.log.rounds[0].ended_at == at(10) and sheet.log.marks[0].round is none
+}
+
 test "the result counts every place, the first and the last included" {
   var sheet = walking()
   missed = each(0..3)
