@@ -77,6 +77,22 @@ test "the sheet closes only when every fitted seal is out" {
   expect tab.is_disabled("Close the sheet")
 }
 
+test "a seal that goes back in for round 2 has to come out again" {
+  tab = open_at_walk()
+  for button in [
+    "Smoke has gone", "Fireplace opening removed", "Chimney pot removed",
+    "Start round 2", "It's warm enough", "Smoke is lit",
+  ] {
+    press(tab, button)
+  }
+
+  expect tab.is_disabled("Start the walk")
+  for button in ["Chimney pot removed", "Start the walk", "Smoke has gone"] { press(tab, button) }
+  expect tab.is_disabled("Close the sheet") and shown(tab, ".still-in").ends_with(": Chimney pot.")
+  press(tab, "Chimney pot removed")
+  expect tab.is_enabled("Close the sheet")
+}
+
 test "a leak that's seen on the way out fails a sheet that was closed as passed" {
   tab = open_at_walk()
   answer(tab, "ccccccc")

@@ -14,6 +14,13 @@ pub fn Seal.is_in_place(self) -> Bool { @state is :fitted(_) }
 
 pub fn Seal.was_fitted(self) -> Bool { @state is not :planned }
 
+// A tick finds its seal by name, so it would never reach the second of two that shared one.
+pub fn are_named_apart(seals: [Seal]) -> Bool {
+  every later in 0..seals.size {
+    every earlier in 0..later { seals[earlier].name != seals[later].name }
+  }
+}
+
 // A seal that has been fitted stays on the list, and stays on record as having been fitted.
 pub spec fn keeps_fitted(was: [Seal], now: [Seal]) -> Bool {
   every seal in was {

@@ -4,7 +4,7 @@ import json { Json }
 import ./house { Correction, Floor, House, Place }
 import ./logbook { Finding, Logbook, Mark, Verdict, keeps_leaks }
 import ./pace { Pace }
-import ./seals { Seal, SealStep, keeps_fitted }
+import ./seals { Seal, SealStep, are_named_apart, keeps_fitted }
 
 pub data Job {
   customer: Text = "",
@@ -53,6 +53,7 @@ pub type Sheet {
   claim if @stage is :closed(_) {
     every seal in @seals { seal.state is not :fitted(_) }
   }
+  claim are_named_apart(@seals)
   // A round is open during sealing and the walk, and at no other stage.
   claim (@log.rounds.last() is some(round) and round.ended_at is none)
     == (@stage is :sealing | :walking)
@@ -65,6 +66,10 @@ pub type Sheet {
 pub Sheet is Json
 
 pub fn Sheet.new(number: Int, job: Job, pace: Pace, house: House, seal_names: [Str]) -> Sheet {
+  proved require every later in 0..seal_names.size {
+    every earlier in 0..later { seal_names[earlier] != seal_names[later] }
+  }
+
   planned = seal_names.map(name => Seal { name })
   Sheet { number, job, pace, house, seals: planned, log: Logbook(), stage: :planning }
 }
@@ -245,6 +250,28 @@ pub fn Sheet.apply(edit self, step: Step, now: Moment) -> Bool {
   // A place that was missed can't be dropped or renamed to get a pass.
   claim every place in old @house.places {
     if (old @log).mentions(place.id) { @house.places.has(place) and @log.mentions(place.id) }
+  }
+
+  // On an open sheet, each tick for a seal does what it says. That goes for fitting one again too.
+  claim if step is :seal(name, tick) and not name.is_blank() and old @stage is not :closed(_) {
+    was_listed = any seal in old @seals { seal.name == name }
+    is_in_place = any seal in @seals { seal.name == name and seal.state is :fitted(_) }
+    match tick {
+      :plan => any seal in @seals { seal.name == name }
+      :fit => is_in_place == was_listed
+      :remove => not is_in_place
+      :drop => every seal in @seals { seal.name != name or seal.state is not :planned }
+    }
+  }
+
+  // He's never offered the closing with a seal that he has just ticked as fitted.
+  claim every seal in old @seals {
+    if step == :seal(seal.name, :fit) and result { not @allows(:close) }
+  }
+
+  // Nothing but its own tick puts a seal in.
+  claim every seal in @seals {
+    if seal.state is :fitted(_) and step != :seal(seal.name, :fit) { (old @seals).has(seal) }
   }
 
   // Nothing but its own tick takes a seal out.
