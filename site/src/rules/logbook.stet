@@ -117,6 +117,15 @@ pub fn Logbook.verdict(self, places: [Place]) -> Verdict {
 
 // Returns the stops of the latest round that are still to be answered, in order.
 pub fn Logbook.stops_left(self) -> List<Int> {
+  claim every place: Int {
+    is_on_round = @rounds.last() is some(round) and round.stops.has(place)
+    is_done = any mark in @marks {
+      mark.place == place and (mark.finding != :no_access or mark.round == @rounds.size - 1)
+    }
+
+    result.has(place) == (is_on_round and not is_done)
+  }
+
   round = @rounds.last() else return []
   round.stops.filter(stop => not @is_checked(stop) and not @is_answered(stop))
 }

@@ -59,6 +59,11 @@ pub type Sheet {
     == (@stage is :sealing | :walking)
   // A place that's added later can't inherit a mark.
   claim every mark in @log.marks { mark.place < @house.next_id }
+  // Every stop and every mark is at a listed place, so none is left out of the walk or the record.
+  claim every round in @log.rounds {
+    every stop in round.stops { @house.has(stop) }
+  }
+  claim every mark in @log.marks { @house.has(mark.place) and @log.mentions(mark.place) }
   // No step loses a leak, or the fact that a seal was fitted.
   claim every method { keeps_leaks(old @log, @log) }
   claim every method { keeps_fitted(old @seals, @seals) }
@@ -225,6 +230,13 @@ pub fn Sheet.apply(edit self, step: Step, now: Moment) -> Bool {
       }
   }
 
+  // Leaving a stop till last drops no stop, and adds none.
+  claim if step is :put_off(_) {
+    every place: Int {
+      @log.stops_left().has(place) == (old @log).stops_left().has(place)
+    }
+  }
+
   // Only lighting more smoke makes more time.
   claim step is :light or every time: Moment {
     if @log.is_smoking(time) { (old @log).is_smoking(time) }
@@ -250,6 +262,18 @@ pub fn Sheet.apply(edit self, step: Step, now: Moment) -> Bool {
   // A place that was missed can't be dropped or renamed to get a pass.
   claim every place in old @house.places {
     if (old @log).mentions(place.id) { @house.places.has(place) and @log.mentions(place.id) }
+  }
+
+  // A place that he adds is listed, and has to be checked like the rest.
+  claim if step is :add_place(name, floor)
+      and not name.is_blank()
+      and old @stage is not :closed(_) {
+    @house.places.has(Place { id: old @house.next_id, name, floor }) and @verdict() != :passed
+  }
+
+  // Only its own correction changes a place, or takes it off the list.
+  claim every place in old @house.places {
+    @house.places.has(place) or (step is :correct_place(id, _) and id == place.id)
   }
 
   // On an open sheet, each tick for a seal does what it says. That goes for fitting one again too.
