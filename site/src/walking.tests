@@ -41,6 +41,17 @@ test "a stop that's left till last is called from the top of the house" {
   expect shown(tab, ".outlook").starts_with("On time. 0:50 needed for 1 stop,")
 }
 
+test "round 2's call and warning count the stairs from the hearth" {
+  tab = open_at_walk()
+  answer(tab, "cccccc")
+  walk_again(tab)
+  expect shown(tab, ".call") == "Loft · Up 4 flights Stack in the loft"
+  wait(98.5s)
+  expect shown(tab, ".outlook") == "On time. 0:50 needed for 1 stop, with 0:00 to spare."
+  wait(1s)
+  expect shown(tab, ".outlook").starts_with("These stops won't fit the smoke.")
+}
+
 test "a leak that's canceled leaves no trace, and one that outlasts the smoke is still taken" {
   tab = open_at_walk()
   for button in ["Smoke seen", "Skirting", "Cancel"] { press(tab, button) }

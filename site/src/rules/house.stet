@@ -13,6 +13,11 @@ pub table Floor | label: Str     | level: Int {
   loft          | "Loft"         | 1  // This is the least that it can be. See `House.level`.
 }
 
+// Each floor is one flight above the one before it.
+claim every floor: Floor {
+  floor == :loft or floor.level == Int(floor) - Int(Floor.ground)
+}
+
 pub data Place { key id: Int, name: Text, floor: Floor }
 
 // The first place is the hearth, where every round begins.
@@ -35,6 +40,15 @@ pub fn House.place(self, id: Int) -> Place? { @places.first_where(place => place
 // Returns how many flights of stairs a floor is above the ground. The loft is one flight above
 // the highest other floor that's listed.
 pub fn House.level(self, floor: Floor) -> Int {
+  spec others = @places.filter(place => place.floor != :loft)
+  claim if floor == :loft {
+    result >= 1
+      and every place in others { place.floor.level < result }
+      and (result == 1 or any place in others { place.floor.level + 1 == result })
+  } else {
+    result == floor.level
+  }
+
   if floor != :loft { return floor.level }
   var level = floor.level
   for place in @places {

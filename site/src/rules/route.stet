@@ -1,21 +1,49 @@
 // The walk that lies ahead: what's left of this round, or else the whole of the next one.
 import ./house { Floor, Place }
+import ./logbook { Mark }
 import ./pace { Forecast, forecast }
 import ./sheet { Sheet }
 
 pub fn stops(form: Sheet) -> List<Place> {
+  claim every place in result {
+    form.house.places.has(place) and not form.log.is_checked(place.id)
+  }
+
+  claim if form.stage is :sealing | :walking {
+    result.map(place => place.id) == form.log.stops_left()
+  } else {
+    result == form.unchecked()
+  }
+
   if not form.is_in_round() { return form.unchecked() }
   form.log.stops_left().filter_map(id => form.house.place(id))
 }
 
 // Returns the stop that's being called.
 pub fn called(form: Sheet) -> Place? {
+  claim result?.id == if form.stage is :walking { form.log.stops_left().first() } else { none }
+
   if form.stage is :walking { stops(form).first() } else { none }
 }
 
-// The page can't see the sweep, so it takes him to be wherever he last made a mark. That may warn
-// him early, when he's already on the stairs, but it won't warn him late.
+// The page can't see the sweep, so it takes him to be at this round's last mark. That may warn him
+// early, when he's already on the stairs.
 pub fn last_floor(form: Sheet) -> Floor {
+  spec marks = form.log.marks
+
+  // Every round starts at the hearth, wherever the one before it ended.
+  claim if form.house.places.first() is some(hearth)
+      and every mark in marks { not is_from_this_round(form, mark) } {
+    result == hearth.floor
+  }
+
+  claim every at in 0..marks.size {
+    if is_from_this_round(form, marks[at])
+        and every later in at + 1..marks.size { not is_from_this_round(form, marks[later]) } {
+      any place in form.house.places { place.id == marks[at].place and place.floor == result }
+    }
+  }
+
   latest = form.log.rounds.size - 1
   if form.is_in_round()
       and form.log.marks.last_where(it => it.round == latest) is some(mark)
@@ -26,6 +54,10 @@ pub fn last_floor(form: Sheet) -> Floor {
   form.house.hearth_floor()
 }
 
+spec fn is_from_this_round(form: Sheet, mark: Mark) -> Bool {
+  form.stage is :sealing | :walking and mark.round == form.log.rounds.size - 1
+}
+
 // Returns the flights from there to a place, as a negative number if they lead down.
 pub fn flights_to(form: Sheet, place: Place) -> Int {
   form.house.level(place.floor) - form.house.level(last_floor(form))
@@ -34,6 +66,9 @@ pub fn flights_to(form: Sheet, place: Place) -> Int {
 // Returns whole seconds, rounded up, so that the timer reads 0:00 just as the smoke runs out.
 pub fn smoke_left(form: Sheet, now: Moment) -> Int {
   claim result >= 0 and (result > 0) == form.log.is_smoking(now)
+  claim if result > 0 and form.log.rounds.last() is some(round) {
+    (result - 1) * 1_000_000 < (round.thins_at - now).micros() <= result * 1_000_000
+  }
 
   round = form.log.rounds.last() else return 0
   if form.log.is_smoking(now) { (round.thins_at - now).micros().ceil_div(1_000_000) } else { 0 }
@@ -41,11 +76,40 @@ pub fn smoke_left(form: Sheet, now: Moment) -> Int {
 
 // Returns the seconds that each of the `stops` takes.
 pub fn legs(form: Sheet) -> List<Int> {
+  spec ahead = stops(form)
+  claim result.size == ahead.size
+  claim every at in 0..ahead.size {
+    from = if at == 0 { last_floor(form) } else { ahead[at - 1].floor }
+    flights = (form.house.level(ahead[at].floor) - form.house.level(from)).abs()
+    result[at] == form.pace.per_flight * flights + form.pace.per_look
+  }
+
+  claim every at in 0..ahead.size {
+    form.pace.per_flight * flights_to(form, ahead[at]).abs() + form.pace.per_look <= result.sum()
+  }
+
   levels = stops(form).map(place => form.house.level(place.floor))
   form.pace.legs(form.house.level(last_floor(form)), levels)
 }
 
 pub fn outlook(form: Sheet, now: Moment) -> Forecast {
+  spec smoke = if form.stage is :sealing | :walking {
+    smoke_left(form, now)
+  } else {
+    Int(form.pace.smoke)
+  }
+
+  claim result.stops == stops(form).size
+  claim result.needed == legs(form).sum() and result.smoke_left == smoke
+  claim result.fits() == (legs(form).sum() <= smoke)
+
+  // He's never told that he's on time when he couldn't even climb straight to one of his stops.
+  claim every place in stops(form) {
+    if result.fits() {
+      form.pace.per_flight * flights_to(form, place).abs() + form.pace.per_look <= smoke
+    }
+  }
+
   forecast(legs(form), if form.is_in_round() { smoke_left(form, now) } else { form.pace.smoke })
 }
 

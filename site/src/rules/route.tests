@@ -29,5 +29,17 @@ test "the stairs are counted from the last mark, and from the hearth for the nex
   expect legs(form) == [40, 20]
 }
 
+test "round 2 is counted from the hearth, though round 1 ended upstairs" {
+  var form = walking()
+  for place in 0..6 { expect form.apply(:mark(place, :clear, ""), start) }
+  for step in [Step.end_round, :start_warming, :stop_warming, :light, :start_walk] {
+    expect form.apply(step, start)
+    expect last_floor(form) == :ground and legs(form) == [50]
+  }
+
+  expect out_of_reach(form, start + 100s).is_empty()
+  expect out_of_reach(form, start + 101s).map(place => place.name) == ["Stack in the loft"]
+}
+
 expect smoke_left(walking(), start + 149_999ms) == 1
 expect smoke_left(walking(), start + 150s) == 0
