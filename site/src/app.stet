@@ -3,12 +3,16 @@ import widgets/tabs
 import widgets/toasts
 
 import ./desk
+import ./rules/pad
 import ./screen_lock
 import ./sound { BrowserVoice, SoundSwitch, Voice }
 import ./views/customer_copy { CustomerCopy, PrintButton }
 import ./views/file_copies { FileCopies }
 import ./views/paper { Paper, Ply }
 import ./views/top_copy { TopCopy }
+
+// Whichever control asks, the sheet in hand is replaced only if the rules let it be put away.
+claim before desk.exchange(last, _) { pad.can_put_away(last) returned true }
 
 with Voice = BrowserVoice {}
 

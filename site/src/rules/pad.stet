@@ -54,6 +54,21 @@ pub fn can_put_away(form: Sheet) -> Bool {
     every seal in form.seals { seal.state is not :fitted(_) }
   }
 
+  // A customer's leak is never thrown away. Its sheet has to be closed, and so is filed.
+  claim every mark in form.log.marks {
+    if result and mark.finding == :smoke and form.job.address != sample_address {
+      form.stage is :closed(_)
+    }
+  }
+
+  // With no seal in, all that's held back is a real job that's open, and has a round or a mark.
+  claim if every seal in form.seals { seal.state is not :fitted(_) } {
+    result
+      != (form.job.address != sample_address
+        and form.stage is not :closed(_)
+        and form.log.rounds.size + form.log.marks.size > 0)
+  }
+
   is_unused = form.log.rounds.is_empty() and form.log.marks.is_empty()
   form.is_closed() or (not form.has_seal_in_place() and (is_unused or is_sample(form)))
 }
