@@ -17,7 +17,7 @@ pub type Start = blank | sample | retest(Sheet)
 pub action start_sheet(start: Start) {
   skip if running
 
-  last = copy desk.form
+  last = desk.read_newest()
   if not await put_away(last) { return }
   used = @sheets.values() + [last]
   number = 1 + (used.map(form => form.number).max() else 0)

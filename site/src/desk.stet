@@ -1,5 +1,6 @@
 // The sheet in hand, and the clock that it's timed by.
 import storage
+import widgets/toasts
 
 import ./rules/pad
 import ./rules/sheet { Sheet, Step }
@@ -13,11 +14,24 @@ pub live is_unreadable = @saved.is_unreadable
 // This is only for display. Every step reads the clock afresh.
 pub var now = Clock.now()
 
-// Takes a step, or returns false if the rules refuse it.
+// Takes a step on the sheet that's showing, or returns false if it's refused. A tab that has been
+// asleep may show one that has been put away, and its ids mean other places on the next.
 pub fn write(step: Step) -> ignorable Bool {
   moment = Clock.now()
   @now = moment
-  @saved.change(it => it.apply(step, moment))
+  number = @form.number
+  is_taken = @saved.change(it => it.number == number and it.apply(step, moment))
+  if @form.number != number {
+    toasts.show("That wasn't written down, as another tab has started a new sheet.", kind: :error)
+  }
+
+  is_taken
+}
+
+// Returns the sheet as it was last saved, which a tab that has been asleep may not have heard.
+pub fn read_newest() -> Sheet {
+  @saved.read_again()
+  copy @form
 }
 
 // Does nothing if another tab has changed the sheet since `last` was read.

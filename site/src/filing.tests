@@ -1,6 +1,6 @@
 import test_tabs { BrowserTab, open_tab, wait }
 
-import ./helpers { note_leak, press, shown }
+import ./helpers { answer, fall_behind, note_leak, open_at_walk, press, shown, unseal_and_close }
 
 with test_tabs
 
@@ -70,4 +70,49 @@ test "the sweep is told if his saved sheet can't be read" {
   tab.store(:unsent, "sheet", "soot")
   tab.reload()
   expect shown(tab, ".unreadable").starts_with("The saved sheet couldn't be read")
+}
+
+test "a tab that slept through a late leak doesn't file its own copy over it" {
+  tab = open_at_walk()
+  answer(tab, "ccccccc")
+  press(tab, "Finish the round")
+  unseal_and_close(tab)
+  passed = tab.stored(:unsent, "sheet")
+  note_leak(tab, "Nursery, Third floor")
+  press(tab, "Start a blank sheet")
+  fall_behind(tab, passed)
+  for button in ["Start a blank sheet", "Cancel", "File"] { press(tab, button) }
+  expect shown(tab, "tbody .finding") == "Failed"
+}
+
+test "a tab that slept through a change of sheet doesn't tick a room on the new one" {
+  tab = open_at_walk()
+  first_sheet = tab.stored(:unsent, "sheet")
+  press(tab, "Smoke has gone")
+  unseal_and_close(tab)
+  press(tab, "Start a blank sheet")
+  tab.type("New place", "Stove")
+  for button in [
+    "Add place", "Start warming", "It's warm enough", "Smoke is lit", "Chimney pot fitted",
+    "Start the walk",
+  ] {
+    press(tab, button)
+  }
+
+  fall_behind(tab, first_sheet)
+  expect shown(tab, ".called") == "Parlour hearth"
+  press(tab, "Clear")
+  expect shown(tab, ".serial, .called, .verdict") == "No. 0002 | Stove | Incomplete"
+  expect tab.is_visible("That wasn't written down, as another tab has started a new sheet.")
+}
+
+test "a leak that was noted while the device was full is still filed" {
+  tab = open_at_walk()
+  press(tab, "Smoke has gone")
+  unseal_and_close(tab)
+  tab.set_storage_full(true)
+  note_leak(tab, "Nursery, Third floor")
+  tab.set_storage_full(false)
+  for button in ["Start a blank sheet", "File"] { press(tab, button) }
+  expect shown(tab, "tbody .finding") == "Failed"
 }

@@ -62,3 +62,10 @@ pub fn unseal_and_close(tab: BrowserTab) {
     press(tab, button)
   }
 }
+
+// Leaves the tab showing an earlier save, as if it had slept while another tab did the rest.
+pub fn fall_behind(tab: BrowserTab, earlier: Str?) {
+  newest = tab.stored(:unsent, "sheet")
+  tab.store(:unsent, "sheet", earlier)
+  tab.store(:unsent, "sheet", newest, is_heard: false)
+}

@@ -1,6 +1,6 @@
 import test_tabs { css, open_tab, wait }
 
-import ./helpers { answer, note_leak, open_at_walk, press, shown, walk_again }
+import ./helpers { answer, fall_behind, note_leak, open_at_walk, press, shown, walk_again }
 
 with test_tabs
 
@@ -31,6 +31,15 @@ test "the boxes go when the smoke does" {
   expect tab.is_visible("Clear")
   wait(1.5s)
   expect not tab.is_visible("Clear")
+}
+
+test "a tick is timed by the clock, though the boxes haven't yet been taken away" {
+  tab = open_at_walk()
+  wait(0.2s)
+  tab.reload()  // The page now redraws its timer 0.2 seconds after the smoke thins.
+  wait(145.9s)
+  tab.click("Clear")
+  expect shown(tab, ".tally") == "0 of 7 checked 2 seals in"
 }
 
 test "a stop that's left till last is called from the top of the house" {
@@ -123,9 +132,7 @@ test "a tab that slept through the first round doesn't end the second" {
   first_round = tab.stored(:unsent, "sheet")
   wait(2m)
   walk_again(tab)
-  second_round = tab.stored(:unsent, "sheet")
-  tab.store(:unsent, "sheet", first_round)
-  tab.store(:unsent, "sheet", second_round, is_heard: false)
+  fall_behind(tab, first_round)
   wait(1m)
   expect tab.is_visible("Round 2") and shown(tab, ".called") == "Parlour hearth"
 }
