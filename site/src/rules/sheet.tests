@@ -1,8 +1,5 @@
-type Room = Int where 0 <= it <= 2
-type Opening = pot | grate
-
-// What a sweep might do. `light` goes through warming too, so that random runs get to a walk.
-type Deed = light | walk | mark(Room, Finding) | fit(Opening) | unseal(Opening) | dawdle(u8) | close
+import ./pad
+import ./route
 
 fn cottage() -> Sheet {
   var rooms = House()
@@ -70,56 +67,173 @@ test "the result counts every place, the first and the last included" {
   expect sheet.verdict() == verdict
 }
 
-test "a sheet agrees with a plain model of the brief" (deeds: List<Deed>) {
-  var sheet = cottage(), clock = 0
-  var smoke_until = 0, is_walking = false, is_closed = false
-  var clear = Set<Int>(), leaking = Set<Int>(), locked = Set<Int>(), sealed = Set<Opening>()
-  for deed in [Deed.light, :fit(:pot), :walk] + deeds {
-    is_smoking = clock < smoke_until
-    missed = [0, 1, 2].filter(room => not clear.has(room) and not leaking.has(room))
-    var steps = List<Step>()
-    match deed {
-      :light => {
-        steps = [:start_warming, :stop_warming, :light]
-        if not is_smoking and not is_closed and not missed.is_empty() {
-          (smoke_until, is_walking, locked) = (clock + 100, false, Set<Int>())
-        }
-      }
-      :walk => {
-        steps = [:start_walk]
-        if is_smoking and sealed.size > 0 { is_walking = true }
-      }
-      :mark(room, finding) => {
-        steps = [:mark(room, finding, "")]
-        if finding == :smoke {
-          leaking.add(room)
-        } else if is_smoking and is_walking and missed.has(room) and not locked.has(room) {
-          if finding == :clear { clear.add(room) } else { locked.add(room) }
-        }
-      }
-      :fit(opening) => {
-        steps = [:seal(opening.name, :fit)]
-        if not is_closed { sealed.add(opening) }
-      }
-      :unseal(opening) => {
-        steps = [:seal(opening.name, :remove)]
-        sealed.swap_remove(opening)
-      }
-      :dawdle(seconds) => {
-        clock += seconds
-        if sheet.step_due(at(clock)) is some(due) { steps = [due] }
-      }
-      :close => {
-        steps = [:close]
-        if not is_smoking and sealed.size == 0 { is_closed = true }
-      }
-    }
+// The rest of this file is a plain model of the brief. It shares no code with the rules.
 
+type Room = Int where 0 <= it <= 4  // Rooms 3 and 4 are there only once they've been added.
+type Opening = pot | grate
+
+// What a sweep might do. `light` goes through warming too, so that random runs get to a walk.
+type Deed =
+  | light
+  | walk
+  | mark(Room, Finding)
+  | clear_next
+  | take_back(Room)
+  | leave_till_last(Room)
+  | end_round
+  | add_place(Floor)
+  | remove_place(Room)
+  | fit(Opening)
+  | unseal(Opening)
+  | dawdle(u8)
+  | close
+
+type Model {
+  floors: List<Floor> = [:ground, :first, :loft],  // Each room's number is its index here.
+  listed: List<Int> = [0, 1, 2],
+  on_record: Set<Int> = Set(),
+  leaking: Set<Int> = Set(),
+  earlier: Map<Int, Finding> = Map(),  // These are the ticks of the rounds before the latest.
+  ticks: Map<Int, Finding> = Map(),
+  round: List<Int> = [],
+  trail: List<(Int, Finding)> = [],  // These are the marks made in this smoke, in order.
+  sealed: Set<Opening> = Set(),
+  smoke_left: Int = 0,
+  is_walking: Bool = false,
+  is_closed: Bool = false,
+}
+
+fn Model.finding(self, room: Int) -> Finding? {
+  if @leaking.has(room) { return :smoke }
+  if @ticks.has(room) { @ticks.get(room) } else { @earlier.get(room) }
+}
+
+fn Model.missed(self) -> List<Int> {
+  @listed.filter(room => @finding(room) is none | some(:no_access))
+}
+
+fn Model.verdict(self) -> Verdict {
+  if @leaking.size > 0 { return :failed }
+  if @listed.size > 0 and @missed().is_empty() { :passed } else { :incomplete }
+}
+
+fn Model.ahead(self) -> List<Int> {
+  if @smoke_left == 0 { return @missed() }
+  @round.filter(room => not @leaking.has(room) and not @ticks.has(room))
+}
+
+fn Model.height(self, room: Int) -> Int {
+  if @floors[room] != :loft { return Int(@floors[room]) }
+  below = @listed.map(other => @floors[other]).filter(floor => floor != :loft)
+  1 + max(Int(Floor.ground), below.map(floor => Int(floor)).max() else 0)
+}
+
+fn Model.seconds_needed(self) -> Int {
+  hearth = @listed.first() else return 0
+  var here = hearth, seconds = 0
+  if @smoke_left > 0 and @trail.last() is some((room, _)) { here = room }
+  for room in @ahead() {
+    seconds += 15 + 20 * (@height(room) - @height(here)).abs()
+    here = room
+  }
+
+  seconds
+}
+
+fn Model.is_on_walk(self) -> Bool { @smoke_left > 0 and @is_walking }
+
+fn Model.mark(edit self, room: Int, finding: Finding) {
+  if finding == :smoke and @listed.has(room) {
+    @leaking.add(room)
+    @on_record.add(room)
+  } else if @is_on_walk() and @ahead().has(room) {
+    @ticks[room] = finding
+  } else {
+    return
+  }
+
+  @trail.push((room, finding))
+}
+
+fn Model.act(edit self, deed: Deed) {
+  if @is_closed and deed is not :mark(_, :smoke) { return }
+  match deed {
+    :light => if @smoke_left == 0 and not @missed().is_empty() {
+      @round = @missed()
+      for room in @round { @on_record.add(room) }
+      for room, finding in @ticks { @earlier[room] = finding }
+      @ticks = Map()
+      @trail.clear()
+      (@smoke_left, @is_walking) = (100, false)
+    }
+    :walk => if @smoke_left > 0 and @sealed.size > 0 { @is_walking = true }
+    :mark(room, finding) => @mark(room, finding)
+    :clear_next => if @ahead().first() is some(room) { @mark(room, :clear) }
+    :take_back(room) => {
+      _ = @ticks.swap_remove(room)
+      @trail.retain(((marked, finding)) => marked != room or finding == :smoke)
+    }
+    :leave_till_last(room) => if @is_on_walk() { @round.sort_by(stop => stop == room) }
+    :end_round => @smoke_left = 0
+    :add_place(floor) => {
+      var position = @listed.size
+      while position > 1 and Int(@floors[@listed[position - 1]]) > Int(floor) { position -= 1 }
+      @listed.insert(position, @floors.size)
+      @floors.push(floor)
+    }
+    :remove_place(room) => if not @on_record.has(room) { @listed.retain(other => other != room) }
+    :fit(opening) => @sealed.add(opening)
+    :unseal(opening) => @sealed.swap_remove(opening)
+    :dawdle(seconds) => @smoke_left = max(0, @smoke_left - seconds)
+    :close => @is_closed = @smoke_left == 0 and @sealed.size == 0
+  }
+}
+
+// Returns the steps that the page would take for a deed.
+fn steps_for(sheet: Sheet, deed: Deed, now: Moment) -> List<Step> {
+  match deed {
+    :light => [:start_warming, :stop_warming, :light]
+    :walk => [:start_walk]
+    :mark(room, finding) => [:mark(room, finding, "")]
+    :clear_next => [:mark(route.called(sheet)?.id else return [], :clear, "")]
+    :take_back(room) => [:take_back(room)]
+    :leave_till_last(room) => [:put_off(room)]
+    :end_round => [:end_round]
+    :add_place(floor) => [:add_place("Cupboard", floor)]
+    :remove_place(room) => [:correct_place(room, :remove)]
+    :fit(opening) => [:seal(opening.name, :fit)]
+    :unseal(opening) => [:seal(opening.name, :remove)]
+    :dawdle(_) => [sheet.step_due(now) else return []]
+    :close => [:close]
+  }
+}
+
+fn expect_agreement(sheet: Sheet, model: Model, now: Moment) {
+  expect sheet.is_closed() == model.is_closed
+  expect sheet.verdict() == model.verdict()
+  expect sheet.house.places.map(place => place.id) == model.listed
+  for room in model.listed {
+    expect sheet.log.standing(room)?.finding == model.finding(room)
+  }
+
+  expect sheet.seals.map(seal => seal.is_in_place()) == Opening.all.map(it => model.sealed.has(it))
+  expect route.stops(sheet).map(place => place.id) == model.ahead()
+  expect route.smoke_left(sheet, now) == model.smoke_left
+  expect route.outlook(sheet, now).needed == model.seconds_needed()
+  expect pad.can_put_away(sheet)
+    == (model.is_closed or model.sealed.size + model.on_record.size == 0)
+}
+
+// Each list of deeds begins on a new round's walk, or few runs would get to a second one.
+test "a sheet agrees with a plain model of the brief" (plan: List<Deed>, rounds: List<List<Deed>>) {
+  var sheet = cottage(), model = Model {}, clock = 0, deeds = List<Deed>()
+  if each(false, true) { deeds.extend(plan) }
+  for round in rounds { deeds += [Deed.end_round, :light, :fit(:pot), :walk] + round }
+  for deed in deeds {
+    if deed is :dawdle(seconds) { clock += seconds }
+    steps = steps_for(sheet, deed, at(clock))
     for step in steps { _ = sheet.apply(step, at(clock)) }
-    expect sheet.is_closed() == is_closed
-    expect (sheet.verdict() == :failed) == (leaking.size > 0)
-    expect (sheet.verdict() == :passed) == (leaking.size == 0 and clear.size == 3)
-    expect sheet.log.stops_left()
-      == [0, 1, 2].filter(room => not (clear.has(room) or leaking.has(room) or locked.has(room)))
+    model.act(deed)
+    expect_agreement(sheet, model, at(clock))
   }
 }
