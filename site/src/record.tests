@@ -1,6 +1,6 @@
 import test_tabs { css, wait }
 
-import ./helpers { answer, open_at_walk, press, shown, unseal_and_close }
+import ./helpers { answer, note_leak, open_at_walk, press, shown, unseal_and_close, walk_again }
 
 with test_tabs
 
@@ -61,4 +61,23 @@ test "each round has its own times, and a failed record still names what was mis
     == ["Nursery Third floor Clear Round 2, 0:02 after lighting"]
   expect shown(tab, ".reason")
     .ends_with("Not checked while there was smoke to see: Stack in the loft.")
+}
+
+test "the record has every leak, from each round and from after them" {
+  tab = open_at_walk()
+  answer(tab, "sc")
+  walk_again(tab)
+  answer(tab, "s")
+  press(tab, "Smoke has gone")
+  note_leak(tab, "Hall cupboard, Ground floor")
+  press(tab, "Record")
+  expect tab.texts(css(".leak")) == [
+    "Leak: Parlour hearth (Skirting). Noted Mar 1, 2027, 9:00 AM.",
+    "Leak: Drawing room (Skirting). Noted Mar 1, 2027, 9:00 AM.",
+    "Leak: Hall cupboard. Noted Mar 1, 2027, 9:00 AM.",
+  ]
+  expect tab.texts(css("tr", showing: "Hall cupboard"))
+    == ["Hall cupboard Ground floor Smoke seen Outside a timed round"]
+  expect shown(tab, ".reason")
+    .starts_with("Smoke was seen at: Parlour hearth, Hall cupboard, Drawing room. Don't")
 }

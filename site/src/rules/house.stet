@@ -33,7 +33,11 @@ pub House is Json
 
 pub fn House.new() -> House { House {} }
 
-pub fn House.has(self, id: Int) -> Bool { @places.any(place => place.id == id) }
+pub fn House.has(self, id: Int) -> Bool {
+  claim result == any place in @places { place.id == id }
+
+  @places.any(place => place.id == id)
+}
 
 pub fn House.place(self, id: Int) -> Place? { @places.first_where(place => place.id == id) }
 

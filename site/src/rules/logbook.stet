@@ -88,11 +88,16 @@ pub fn Logbook.mentions(self, place: Int) -> Bool {
   @rounds.any(round => round.stops.has(place)) or @has(place, :smoke)
 }
 
-pub fn Logbook.leaks(self) -> List<Mark> { @marks.filter(mark => mark.finding == :smoke) }
+pub fn Logbook.leaks(self) -> List<Mark> {
+  claim every mark: Mark { result.has(mark) == (@marks.has(mark) and mark.finding == :smoke) }
+
+  @marks.filter(mark => mark.finding == :smoke)
+}
 
 // Returns the mark that stands for a place. A leak outranks a clear, which outranks no access.
 pub fn Logbook.standing(self, place: Int) -> Mark? {
   claim if result is some(mark) { mark.place == place and @marks.has(mark) }
+  claim (result is none) == every mark in @marks { mark.place != place }
   claim (result?.finding == :smoke) == @has(place, :smoke)
   claim (result?.finding == :clear) == (@has(place, :clear) and not @has(place, :smoke))
 

@@ -105,9 +105,8 @@ pub fn outlook(form: Sheet, now: Moment) -> Forecast {
 
   // He's never told that he's on time when he couldn't even climb straight to one of his stops.
   claim every place in stops(form) {
-    if result.fits() {
-      form.pace.per_flight * flights_to(form, place).abs() + form.pace.per_look <= smoke
-    }
+    flights = (form.house.level(place.floor) - form.house.level(last_floor(form))).abs()
+    if result.fits() { form.pace.per_flight * flights + form.pace.per_look <= smoke }
   }
 
   forecast(legs(form), if form.is_in_round() { smoke_left(form, now) } else { form.pace.smoke })

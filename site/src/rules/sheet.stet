@@ -230,6 +230,12 @@ pub fn Sheet.apply(edit self, step: Step, now: Moment) -> Bool {
       }
   }
 
+  // A round's times stay on record as they were when it was lit.
+  claim every at in 0..old @log.rounds.size {
+    was = (old @log).rounds[at]
+    @log.rounds.get(at) is some(kept) and kept.lit_at == was.lit_at and kept.thins_at == was.thins_at
+  }
+
   // Leaving a stop till last drops no stop, and adds none.
   claim if step is :put_off(_) {
     every place: Int {
@@ -309,7 +315,7 @@ pub fn Sheet.apply(edit self, step: Step, now: Moment) -> Bool {
   }
 
   // A closed sheet takes nothing but a leak.
-  claim if old @is_closed() and step is not :mark(_, :smoke, _) { not result }
+  claim if old @stage is :closed(_) and step is not :mark(_, :smoke, _) { not result }
 
   if not @allows(step) { return false }
   match step {
