@@ -47,7 +47,8 @@ test "closed sheets are filed, and can be found, tested again and deleted" {
   for button in ["No. 0002", "Test this flue again", "Throw it away"] { press(tab, button) }
   expect tab.value("Address") == "1 Mill Lane"
   expect shown(tab, ".serial, .verdict, .tally") == "No. 0006 | Incomplete | 0 of 1 checked"
-  for button in ["File", "No. 0003", "Delete", "Delete it"] { press(tab, button) }
+  for button in ["File", "No. 0002", "Delete", "Cancel", "All sheets"] { press(tab, button) }
+  for button in ["No. 0003", "Delete", "Delete it"] { press(tab, button) }
   expect shown(tab, "tbody button") == "No. 0002"
 }
 

@@ -23,6 +23,26 @@ test "he can go back to the plan until the smoke is lit" {
   expect tab.is_enabled("Remove Nursery")
 }
 
+test "smoke that goes during sealing ends the round, and Go back then returns to its review" {
+  tab = open_at_sealing()
+  for button in ["Smoke has gone", "Start round 2", "It's warm enough", "Go back"] {
+    press(tab, button)
+  }
+
+  expect tab.count(css(".missed li")) == 7 and tab.is_enabled("Start round 2")
+  press(tab, "Record")
+  expect shown(tab, ".round").ends_with("and timed for 0:01.")
+}
+
+test "the flue is warmed for the sweep's own time" {
+  tab = open_tab("/")
+  for button in ["Warming time: more", "Start warming"] { press(tab, button) }
+  wait(58.5s)
+  expect shown(tab, ".digits") == "0:01"
+  wait(1s)
+  expect tab.is_visible("Smoke is lit")
+}
+
 test "sealing uses up smoke, and the warning comes as soon as the walk won't fit" {
   tab = open_at_sealing()
   wait(39.5s)
