@@ -89,7 +89,9 @@ pub fn Logbook.mentions(self, place: Int) -> Bool {
 }
 
 pub fn Logbook.leaks(self) -> List<Mark> {
-  claim every mark: Mark { result.has(mark) == (@marks.has(mark) and mark.finding == :smoke) }
+  claim every mark: Mark {
+    result.has(mark) == (@marks.has(mark) and mark.finding == :smoke)
+  }
 
   @marks.filter(mark => mark.finding == :smoke)
 }

@@ -31,25 +31,12 @@ pub fn Pace.legs(self, start: Int, levels: [Int]) -> List<Int> {
     (levels[at] - from).abs() * @per_flight + @per_look
   })
 
+  // Reaching a stop by way of those before it takes at least as long as going straight there.
   prove every at in 0..levels.size {
     @per_flight * (levels[at] - start).abs() + @per_look <= times[..at + 1].sum()
-  } by {
-    no_way_is_shorter(self, start, levels, times, at)
   }
 
   times
-}
-
-// Reaching a stop by way of those before it takes at least as long as going straight there.
-proof fn no_way_is_shorter(pace: Pace, start: Int, levels: [Int], legs: [Int], stop: Int) {
-  require 0 <= stop < levels.size and legs.size == levels.size
-  require every at in 0..levels.size {
-    legs[at] == pace.per_look + pace.per_flight * (levels[at] - ([start] + levels)[at]).abs()
-  }
-
-  claim pace.per_flight * (levels[stop] - start).abs() + pace.per_look <= legs[..stop + 1].sum()
-
-  if stop > 0 { no_way_is_shorter(pace, start, levels, legs, stop - 1) }
 }
 
 // The first `reachable` of the `stops` can be done before the smoke thins.

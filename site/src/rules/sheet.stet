@@ -233,7 +233,9 @@ pub fn Sheet.apply(edit self, step: Step, now: Moment) -> Bool {
   // A round's times stay on record as they were when it was lit.
   claim every at in 0..old @log.rounds.size {
     was = (old @log).rounds[at]
-    @log.rounds.get(at) is some(kept) and kept.lit_at == was.lit_at and kept.thins_at == was.thins_at
+    @log.rounds.get(at) is some(kept)
+      and kept.lit_at == was.lit_at
+      and kept.thins_at == was.thins_at
   }
 
   // Leaving a stop till last drops no stop, and adds none.
