@@ -73,6 +73,14 @@ test "the sweep is told if his saved sheet can't be read" {
   expect shown(tab, ".unreadable").starts_with("The saved sheet couldn't be read")
 }
 
+test "a saved sheet that breaks a rule isn't believed" {
+  tab = open_at_walk()
+  saved = tab.stored(:unsent, "sheet") else panic("the sheet wasn't saved")
+  tab.store(:unsent, "sheet", saved.replace("walking", "review"))  // Its timer is still running.
+  tab.reload()
+  expect shown(tab, ".unreadable").starts_with("The saved sheet couldn't be read")
+}
+
 test "a tab that slept through a late leak doesn't file its own copy over it" {
   tab = open_at_walk()
   answer(tab, "ccccccc")
