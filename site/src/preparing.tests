@@ -1,6 +1,6 @@
 import test_tabs { css, open_tab, wait }
 
-import ./helpers { open_at_sealing, press, shown }
+import ./helpers { open_at_sealing, open_at_walk, press, shown }
 
 with test_tabs
 
@@ -71,4 +71,18 @@ test "the gauge draws the smoke that's left and the walk on one scale" {
   wait(29.5s)  // That leaves 120 of the 150 seconds, and the walk needs 110.
   expect (tab.attribute(css(".gauge .left"), "style") else "").contains("80")
   expect (tab.attribute(css(".gauge .needed"), "style") else "").contains("73.3")
+}
+
+test "a seal that came out for round 2's warming is ticked as fitted when it goes back in" {
+  tab = open_at_walk()
+  for button in [
+    "Smoke has gone", "Start round 2", "Fireplace opening removed", "Chimney pot removed",
+    "It's warm enough", "Smoke is lit",
+  ] {
+    press(tab, button)
+  }
+
+  expect not tab.is_checked("Chimney pot fitted")
+  for button in ["Chimney pot fitted", "Start the walk", "Smoke has gone"] { press(tab, button) }
+  expect tab.is_disabled("Close the sheet") and shown(tab, ".still-in").ends_with(": Chimney pot.")
 }
