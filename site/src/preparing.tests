@@ -86,3 +86,23 @@ test "a seal that came out for round 2's warming is ticked as fitted when it goe
   for button in ["Chimney pot fitted", "Start the walk", "Smoke has gone"] { press(tab, button) }
   expect tab.is_disabled("Close the sheet") and shown(tab, ".still-in").ends_with(": Chimney pot.")
 }
+
+test "wherever seals are listed, ticking what he did leaves the sheet agreeing with the flue" {
+  set_time_limit(120s)
+  tab = open_tab("/")
+  for way_on in [
+    ["Sheet"][..],
+    ["Start warming"][..],
+    ["It's warm enough", "Smoke is lit"][..],
+    ["Smoke has gone"][..],
+  ] {
+    for button in way_on { press(tab, button) }
+    for is_in in [true, false, true, false] {
+      box = if is_in { "Soot door fitted" } else { "Soot door removed" }
+      expect not tab.is_checked(box)
+      press(tab, box)
+      expect tab.is_checked(box)
+        and shown(tab, ".tally mark") == if is_in { "1 seal in" } else { "" }
+    }
+  }
+}
