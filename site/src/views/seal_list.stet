@@ -23,8 +23,8 @@ view SealRow(seal: Seal) {
       <input
         type="checkbox"
         aria-label="{seal.name} fitted"
-        checked={seal.was_fitted()}
-        disabled={seal.was_fitted()}
+        checked={seal.is_in_place()}
+        disabled={seal.is_in_place()}
         on.change={tick(:fit)}
       />
       <span class="caption">"Fitted"</span>
