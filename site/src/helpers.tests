@@ -69,3 +69,22 @@ pub fn fall_behind(tab: BrowserTab, earlier: Str?) {
   tab.store(:unsent, "sheet", earlier)
   tab.store(:unsent, "sheet", newest, is_heard: false)
 }
+
+// Opens a blank sheet, lists these places by name and floor, and starts the walk.
+pub fn open_at_walk_of(places: [(Str, Str)]) -> BrowserTab {
+  tab = open_tab("/")
+  press(tab, "Start a blank sheet")
+  for (name, floor) in places {
+    tab.type("New place", name)
+    tab.type("Floor of the new place", floor)
+    press(tab, "Add place")
+  }
+
+  for button in [
+    "Start warming", "It's warm enough", "Smoke is lit", "Chimney pot fitted", "Start the walk",
+  ] {
+    press(tab, button)
+  }
+
+  tab
+}

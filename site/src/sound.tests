@@ -1,6 +1,6 @@
 import test_tabs { wait }
 
-import ./helpers { answer, open_at_walk, press }
+import ./helpers { answer, open_at_walk, open_at_walk_of, press }
 
 type SilentVoice {}
 
@@ -32,4 +32,13 @@ test "nothing is spoken once the sound is off, even after a reload"
   tab.reload()
   answer(tab, "c")
   expect Voice.say.calls.size == 4 and tab.is_visible("Sound off")
+}
+
+test "a stop is called though it has the same name and stairs as the last"
+    with test_tabs, Voice = SilentVoice {} {
+  tab = open_at_walk_of([
+    ("Hearth", "Ground floor"), ("Bedroom", "First floor"), ("Bedroom", "Second floor"),
+  ])
+  answer(tab, "cc")
+  expect Voice.say.calls.count(it => it.args.words.starts_with("Bedroom")) == 2
 }
