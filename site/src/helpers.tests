@@ -35,12 +35,13 @@ pub fn walk_again(tab: BrowserTab) {
   }
 }
 
-// Answers a stop for each letter: c for clear, s for smoke seen and n for no access.
+// Answers a stop for each letter: c for clear, s for smoke seen, n for no access and l for later.
 pub fn answer(tab: BrowserTab, letters: Str) {
   for letter in letters.chars {
     match letter {
       'c' => press(tab, "Clear")
       'n' => press(tab, "No access")
+      'l' => press(tab, "Leave till last")
       else => for button in ["Smoke seen", "Skirting", "Record leak"] { press(tab, button) }
     }
   }

@@ -42,3 +42,16 @@ test "a stop is called though it has the same name and stairs as the last"
   answer(tab, "cc")
   expect Voice.say.calls.count(it => it.args.words.starts_with("Bedroom")) == 2
 }
+
+test "every move to another stop is called once, however alike the stops are"
+    with test_tabs, Voice = SilentVoice {} {
+  set_time_limit(120s)
+  floors = each(["Loft", "Loft", "Loft", "Loft"], ["Cellar", "Ground floor", "First floor", "Loft"])
+  tab = open_at_walk_of(floors.map(floor => ("Cupboard", floor)))
+  letter = each("c", "n", "s", "l")
+  for _ in 0..3 {
+    said = Voice.say.calls.size
+    answer(tab, letter)
+    expect Voice.say.calls.size == said + 1
+  }
+}
