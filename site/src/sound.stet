@@ -32,12 +32,14 @@ const urgent = [988.0, 740.0, 988.0, 740.0]
 
 live wanted = storage.slot("sound", true)
 live call = wording.call(desk.form)
+live called_id = route.called(desk.form)?.id
 live is_behind = desk.form.is_in_round() and not route.outlook(desk.form, desk.now).fits()
 
 var audio: AudioContext? = none
 
+// Two stops in a row may have the same words.
 task announce {
-  restart on @call
+  restart on @call, @called_id
 
   words = copy (@call else return)
   Voice.hush()
