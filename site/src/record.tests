@@ -1,6 +1,8 @@
 import test_tabs { css, wait }
 
-import ./helpers { answer, note_leak, open_at_walk, press, shown, unseal_and_close, walk_again }
+import ./helpers {
+  answer, note_leak, open_at_walk, open_at_walk_of, press, shown, unseal_and_close, walk_again,
+}
 
 with test_tabs
 
@@ -80,4 +82,15 @@ test "the record has every leak, from each round and from after them" {
     == ["Hall cupboard Ground floor Smoke seen Outside a timed round"]
   expect shown(tab, ".reason")
     .starts_with("Smoke was seen at: Parlour hearth, Hall cupboard, Drawing room. Don't")
+}
+
+test "the record says which of two Bedrooms leaked, and which was missed" {
+  tab = open_at_walk_of([
+    ("Hearth", "Ground floor"), ("Bedroom", "First floor"), ("Bedroom", "Second floor"),
+  ])
+  answer(tab, "nsn")
+  press(tab, "Record")
+  expect shown(tab, ".leak").starts_with("Leak: First floor Bedroom (Skirting).")
+  expect shown(tab, ".reason").starts_with("Smoke was seen at: First floor Bedroom. Don't")
+  expect shown(tab, ".reason").ends_with("smoke to see: Hearth, Second floor Bedroom.")
 }
