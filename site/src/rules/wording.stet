@@ -1,5 +1,5 @@
 // The sentences that depend on the state of a sheet.
-import ./house { Place }
+import ./house { House, Place }
 import ./logbook { Logbook, Mark }
 import ./pace { clock_text }
 import ./route
@@ -21,20 +21,28 @@ pub fn timing(log: Logbook, mark: Mark) -> Text {
 
 pub fn reason(form: Sheet) -> Text {
   missed = form.unchecked()
-  not_checked = "Not checked while there was smoke to see: {names(missed)}."
+  not_checked = "Not checked while there was smoke to see: {names(form.house, missed)}."
   match form.verdict() {
     :passed =>
       "Every listed place was checked while there was smoke in the flue, and none was seen to leak."
     :incomplete => if missed.is_empty() { "No places have been listed." } else { not_checked }
     :failed => {
       leaking = form.house.places.filter(place => form.log.has(place.id, :smoke))
-      advice = "Smoke was seen at: {names(leaking)}. Don't use this flue until it has been repaired and tested again."
+      advice = "Smoke was seen at: {names(form.house, leaking)}. Don't use this flue until it has been repaired and tested again."
       if missed.is_empty() { advice } else { "{advice} {not_checked}" }
     }
   }
 }
 
-pub fn names(places: [Place]) -> Text { places.map(place => place.name).join(", ") }
+// A name that's listed on more than one floor, as Bedroom may be, is given with its floor.
+pub fn full_name(rooms: House, place: Place) -> Text {
+  is_shared = rooms.places.any(other => other.name == place.name and other.floor != place.floor)
+  if is_shared { "{place.floor.label} {place.name}" } else { place.name }
+}
+
+fn names(rooms: House, places: [Place]) -> Text {
+  places.map(place => full_name(rooms, place)).join(", ")
+}
 
 // Returns what's said aloud at this point of the test, for a sweep whose hands are full.
 pub fn call(form: Sheet) -> Text? {

@@ -1,4 +1,4 @@
-import ./house { Floor, House }
+import ./house { Floor }
 import ./pace { Pace }
 import ./sheet { Job }
 

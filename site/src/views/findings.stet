@@ -68,7 +68,9 @@ view Leaks(form: Sheet) {
     place = form.house.place(mark.place) else continue
     <p class="notice smoke leak">
       <span class="typed">
-        "Leak: {place.name}" if not mark.note.is_empty() { " ({mark.note})" } ". "
+        "Leak: {wording.full_name(form.house, place)}"
+        if not mark.note.is_empty() { " ({mark.note})" }
+        ". "
       </span>
       "Noted {locale.date_time(mark.at)}"
       if form.stage is :closed(closed_at) and mark.at > closed_at { ", after the sheet was closed" }
