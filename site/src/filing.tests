@@ -125,3 +125,10 @@ test "a leak that was noted while the device was full is still filed" {
   for button in ["Start a blank sheet", "File"] { press(tab, button) }
   expect shown(tab, "tbody .finding") == "Failed"
 }
+
+test "a real job that was typed over the sample can't be thrown away with its leak" {
+  tab = open_tab("/")
+  tab.type("Customer", "Mr Ash")
+  note_leak(tab, "Nursery, Third floor")
+  expect tab.is_disabled("Start a blank sheet")
+}
