@@ -6,10 +6,14 @@ import ./sheet { Job, Sheet }
 pub const bottom_seal = "Fireplace opening"
 pub const top_seal = "Chimney pot"
 
-const sample_address = "9 Sample Terrace, Soothill"
+const sample_job = Job {
+  customer: "Mrs Edith Marlowe",
+  address: "9 Sample Terrace, Soothill",
+  flue: "Parlour open fire, brick flue",
+  sweep: "Tom Grimes",
+}
 
-// Its times are short, so that it can be tried from an armchair.
-pub fn sample(number: Int) -> Sheet {
+fn sample_house() -> House {
   var rooms = House()
   rooms.add("Parlour hearth", :ground)
   rooms.add("Hall cupboard", :ground)
@@ -18,18 +22,16 @@ pub fn sample(number: Int) -> Sheet {
   rooms.add("Linen press", :second)
   rooms.add("Nursery", :third)
   rooms.add("Stack in the loft", :loft)
-  job = Job {
-    customer: "Mrs Edith Marlowe",
-    address: sample_address,
-    flue: "Parlour open fire, brick flue",
-    sweep: "Tom Grimes",
-  }
-
-  times = Pace { warming: 30, smoke: 150, per_flight: 10, per_look: 10 }
-  Sheet(number, job, times, rooms, [bottom_seal, top_seal, "Soot door"])
+  rooms
 }
 
-pub fn is_sample(form: Sheet) -> Bool { form.job.address == sample_address }
+// Its times are short, so that it can be tried from an armchair.
+pub fn sample(number: Int) -> Sheet {
+  times = Pace { warming: 30, smoke: 150, per_flight: 10, per_look: 10 }
+  Sheet(number, sample_job, times, sample_house(), [bottom_seal, top_seal, "Soot door"])
+}
+
+pub fn is_sample(form: Sheet) -> Bool { form.job.address == sample_job.address }
 
 // The sweep's name and his times carry over from the newest sheet that wasn't practice.
 pub fn blank(number: Int, earlier: [Sheet]) -> Sheet {
@@ -54,17 +56,18 @@ pub fn can_put_away(form: Sheet) -> Bool {
     every seal in form.seals { seal.state is not :fitted(_) }
   }
 
-  // A customer's leak is never thrown away. Its sheet has to be closed, and so is filed.
+  // A customer's leak is never thrown away. If one goes unfiled, nothing in its job or its list of
+  // places was the sweep's own.
   claim every mark in form.log.marks {
-    if result and mark.finding == :smoke and form.job.address != sample_address {
-      form.stage is :closed(_)
+    if result and mark.finding == :smoke and form.stage is not :closed(_) {
+      form.job == sample_job and form.house.places == sample_house().places
     }
   }
 
   // With no seal in, all that's held back is a real job that's open, and has a round or a mark.
   claim if every seal in form.seals { seal.state is not :fitted(_) } {
     result
-      != (form.job.address != sample_address
+      != (form.job.address != sample_job.address
         and form.stage is not :closed(_)
         and form.log.rounds.size + form.log.marks.size > 0)
   }

@@ -5,7 +5,7 @@ const empty_round: List<Step> = [:start_warming, :stop_warming, :light, :end_rou
 
 fn sheet_at(address: Str, steps: [Step]) -> Sheet {
   var form = sample(1)
-  expect form.apply(:set_job(Job { address }), Moment.epoch())
+  expect form.apply(:set_job(Job { ..form.job, address }), Moment.epoch())
   for step in steps { expect form.apply(step, Moment.epoch()) }
   form
 }
@@ -16,11 +16,11 @@ test "a real job with a leak or a round has to be closed first, but the sample d
   expect can_put_away(sheet_at(address, []))
   expect not can_put_away(sheet_at(address, steps))
   expect can_put_away(sheet_at(address, steps + [:close]))
-  expect can_put_away(sheet_at(sample_address, steps))
+  expect can_put_away(sheet_at(sample_job.address, steps))
 }
 
 test "a seal in place holds even the sample" {
-  expect not can_put_away(sheet_at(sample_address, [:seal(top_seal, :fit)]))
+  expect not can_put_away(sheet_at(sample_job.address, [:seal(top_seal, :fit)]))
 }
 
 test "a retest lists the same seals, with none of them ticked" {
