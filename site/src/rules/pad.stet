@@ -31,9 +31,10 @@ pub fn sample(number: Int) -> Sheet {
   Sheet(number, sample_job, times, sample_house(), [bottom_seal, top_seal, "Soot door"])
 }
 
+// Whether a sheet began as the sample, as far as can be told. It may have been typed over since.
 pub fn is_sample(form: Sheet) -> Bool { form.job.address == sample_job.address }
 
-// The sweep's name and his times carry over from the newest sheet that wasn't practice.
+// The sweep's name and his times carry over from the newest sheet that wasn't the sample.
 pub fn blank(number: Int, earlier: [Sheet]) -> Sheet {
   real = earlier.filter(form => not is_sample(form))
   newest: read Sheet? = real.max_by(form => form.number)
@@ -50,7 +51,8 @@ pub fn retest(number: Int, earlier: Sheet) -> Sheet {
 }
 
 // Whether a new sheet may take this one's place. A test that has begun has to be closed first,
-// or a new sheet would be a way to lose a leak or forget a seal. The sample is only practice.
+// or a new sheet would be a way to lose a leak or forget a seal. The sample is only practice,
+// until its job or its places are changed.
 pub fn can_put_away(form: Sheet) -> Bool {
   claim if result {
     every seal in form.seals { seal.state is not :fitted(_) }
@@ -67,11 +69,12 @@ pub fn can_put_away(form: Sheet) -> Bool {
   // With no seal in, all that's held back is a real job that's open, and has a round or a mark.
   claim if every seal in form.seals { seal.state is not :fitted(_) } {
     result
-      != (form.job.address != sample_job.address
+      != ((form.job != sample_job or form.house != sample_house())
         and form.stage is not :closed(_)
         and form.log.rounds.size + form.log.marks.size > 0)
   }
 
   is_unused = form.log.rounds.is_empty() and form.log.marks.is_empty()
-  form.is_closed() or (not form.has_seal_in_place() and (is_unused or is_sample(form)))
+  is_practice = form.job == sample_job and form.house == sample_house()
+  form.is_closed() or (not form.has_seal_in_place() and (is_unused or is_practice))
 }

@@ -27,3 +27,8 @@ test "a retest lists the same seals, with none of them ticked" {
   earlier = sheet_at("1 Mill Lane", [:seal(top_seal, :fit), :seal(top_seal, :remove), :close])
   expect retest(2, earlier).seals == sample(1).seals
 }
+
+test "the sample has to be closed once its places are changed, but its times don't carry over" {
+  form = sheet_at(sample_job.address, leak + [:add_place("Box room", :first)])
+  expect not can_put_away(form) and blank(2, [form]).pace == Pace {}
+}
