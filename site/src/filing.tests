@@ -132,3 +132,25 @@ test "a real job that was typed over the sample can't be thrown away with its le
   note_leak(tab, "Nursery, Third floor")
   expect tab.is_disabled("Start a blank sheet")
 }
+
+test "the sweep is told of a filed sheet that can't be read" {
+  tab = open_tab("/")
+  tab.store_file("filed/7-1", "soot".bytes)
+  tab.reload()
+  press(tab, "File")
+  expect shown(tab, ".unreadable") == "1 filed sheet couldn't be read, and can't be listed."
+  expect not tab.is_visible("Nothing has been filed yet.")
+}
+
+test "a sheet that couldn't be filed isn't in the File, where it would miss a later leak" {
+  tab = open_at_walk()
+  answer(tab, "ccccccc")
+  press(tab, "Finish the round")
+  unseal_and_close(tab)
+  tab.set_storage_full(true)
+  press(tab, "Start a blank sheet")
+  wait(3s)
+  note_leak(tab, "Nursery, Third floor")
+  press(tab, "File")
+  expect shown(tab, "tbody .finding") == "" and tab.is_visible("Nothing has been filed yet.")
+}
