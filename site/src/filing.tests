@@ -1,4 +1,4 @@
-import test_tabs { BrowserTab, open_tab, wait }
+import test_tabs { BrowserTab, css, open_tab, wait }
 
 import ./helpers { answer, fall_behind, note_leak, open_at_walk, press, shown, unseal_and_close }
 
@@ -153,4 +153,24 @@ test "a sheet that couldn't be filed isn't in the File, where it would miss a la
   note_leak(tab, "Nursery, Third floor")
   press(tab, "File")
   expect shown(tab, "tbody .finding") == "" and tab.is_visible("Nothing has been filed yet.")
+}
+
+test "however filing is held up, the File never has a copy that lacks a leak" {
+  set_time_limit(120s)
+  tab = open_tab("/")
+  start_leaky_job(tab, "1 Mill Lane")
+  for button in ["Close the sheet", "Close it"] { press(tab, button) }
+  tab.set_storage_full(true)
+  tab.click("Start a blank sheet")
+  wait(each(1s, 4s))  // The second leak comes while filing waits, or after it has given up.
+  tab.set_storage_full(each(false, true))
+  note_leak(tab, "Stove, Ground floor")
+  wait(3s)
+  press(tab, "File")
+  expect shown(tab, "tbody button") == ""
+  tab.set_storage_full(false)
+  press(tab, "Start a blank sheet")
+  tab.reload()
+  for button in ["File", "No. 0002"] { press(tab, button) }
+  expect tab.count(css(".leak")) == 2
 }
