@@ -10,7 +10,14 @@ import ./views/paper
 
 live drawer = storage.records<Sheet>("filed")
 
-pub live sheets = @drawer.all
+// If filing is held up, the drawer has a copy of the sheet in hand, which would miss a later leak.
+// That copy is left out, and is replaced at the next try.
+pub live sheets = without(@drawer.all, @key_in_hand)
+live key_in_hand = key_of(desk.form)
+
+pub live unreadable_count = @drawer.unreadable.size
+pub live is_unavailable = @drawer.is_unavailable
+pub live is_all_read = not @drawer.is_loading and not @is_unavailable and @unreadable_count == 0
 
 pub type Start = blank | sample | retest(Sheet)
 
@@ -31,11 +38,21 @@ pub action start_sheet(start: Start) {
   paper.turn_to(:top)
 }
 
+// Only a closed sheet has a key to be filed under.
+fn key_of(form: Sheet) -> Text? {
+  if form.stage is :closed(at) { "{form.number}-{at.ms()}" } else { none }
+}
+
+fn without(take filed: Map<Text, Sheet>, left_out: Text?) -> Map<Text, Sheet> {
+  filed.retain((key, _) => key != left_out)
+  filed
+}
+
 // Returns true once the sheet is safely filed, or isn't wanted.
 fn put_away(form: Sheet) -> Bool {
   if not pad.can_put_away(form) { return false }
-  if form.stage is :closed(at) {
-    @drawer.set("{form.number}-{at.ms()}", form)
+  if key_of(form) is some(key) {
+    @drawer.set(key, form)
     await let_the_drawer_save()
     if not @drawer.is_saved {
       toasts.show("The sheet couldn't be filed, so it's still in hand.", kind: :error)

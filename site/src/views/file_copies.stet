@@ -91,13 +91,21 @@ view Index(on.open: Text) {
     <p class="hint">
       "A closed sheet is filed when you start the next. They're kept only in this browser."
     </p>
+    if cabinet.is_unavailable {
+      <p class="notice smoke unreadable">
+        "The browser wouldn't open the file, so some sheets may be missing from this list."
+      </p>
+    } else if cabinet.unreadable_count > 0 {
+      count = cabinet.unreadable_count.with_noun("filed sheet", "filed sheets")
+      <p class="notice smoke unreadable">"{count} couldn't be read, and can't be listed."</p>
+    }
     if not @cards.is_empty() {
       <data_table.Search table={@listing} label="Search the file"/>
     }
     <data_table.Table
       table={@listing}
       label="Filed sheets"
-      empty="Nothing has been filed yet."
+      empty={if cabinet.is_all_read { "Nothing has been filed yet." } else { "No sheets to show." }}
       class="ruled"
     >
       view cell(row, field) {
