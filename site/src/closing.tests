@@ -1,4 +1,4 @@
-import test_tabs { css, wait }
+import test_tabs { css, open_tab, wait }
 
 import ./helpers { answer, note_leak, open_at_walk, press, shown, unseal_and_close, walk_again }
 
@@ -102,4 +102,22 @@ test "a leak that's seen on the way out fails a sheet that was closed as passed"
   note_leak(tab, "Nursery, Third floor")
   expect shown(tab, ".stamp") == "Failed"
   expect shown(tab, ".leak").ends_with(", after the sheet was closed.")
+}
+
+test "a sheet that he agreed to close as passed isn't closed as incomplete" {
+  tab = open_at_walk()
+  answer(tab, "ccccccc")
+  for button in [
+    "Finish the round",
+    "Fireplace opening removed",
+    "Chimney pot removed",
+    "Close the sheet",
+  ] {
+    press(tab, button)
+  }
+
+  press(open_tab("/"), "Take back Nursery")
+  expect tab.is_visible("Close this sheet as passed?")
+  press(tab, "Close it")
+  expect tab.is_visible("Start round 2")
 }
