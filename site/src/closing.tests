@@ -1,6 +1,8 @@
 import test_tabs { css, open_tab, wait }
 
-import ./helpers { answer, note_leak, open_at_walk, press, shown, unseal_and_close, walk_again }
+import ./helpers {
+  answer, note_leak, open_at_sealing, open_at_walk, press, shown, unseal_and_close, walk_again,
+}
 
 with test_tabs
 
@@ -120,4 +122,24 @@ test "a sheet that he agreed to close as passed isn't closed as incomplete" {
   expect tab.is_visible("Close this sheet as passed?")
   press(tab, "Close it")
   expect tab.is_visible("Start round 2")
+}
+
+test "a yes does nothing, and he's told, if the sheet has changed since the question" {
+  set_time_limit(120s)
+  tab = open_at_sealing()
+  press(tab, "Smoke has gone")
+  (ply, ask, agree) =
+    each(("Sheet", "Close the sheet", "Close it"), ("File", "Start a blank sheet", "Throw it away"))
+  for button in [ply, ask] { press(tab, button) }
+  other = open_tab("/")
+  if each(true, false) {
+    note_leak(other, "Nursery, Third floor")
+  } else {
+    press(other, "Soot door fitted")
+  }
+
+  changed = tab.stored(:unsent, "sheet")
+  press(tab, agree)
+  expect tab.stored(:unsent, "sheet") == changed
+  expect tab.is_visible("That wasn't done, as the sheet has changed since you asked.")
 }
