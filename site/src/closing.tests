@@ -143,3 +143,11 @@ test "a yes does nothing, and he's told, if the sheet has changed since the ques
   expect tab.stored(:unsent, "sheet") == changed
   expect tab.is_visible("That wasn't done, as the sheet has changed since you asked.")
 }
+
+test "a sheet with changes that couldn't be saved can still be closed" {
+  tab = open_at_walk()
+  tab.set_storage_full(true)
+  press(tab, "Smoke has gone")
+  unseal_and_close(tab)
+  expect tab.is_visible("See the customer's copy")
+}

@@ -34,9 +34,19 @@ pub fn read_newest() -> Sheet {
   copy @form
 }
 
-// Does nothing if another tab has changed the sheet since `last` was read.
+// Closing and exchanging can't be undone, and come after a wait. So each is refused unless the
+// sheet is still as it was when the sweep asked.
+pub fn close(asked: Sheet) {
+  if read_newest() == asked { write(:close) } else { tell_of_change() }
+}
+
 pub fn exchange(last: Sheet, next: Sheet) {
   @saved.change((edit it) => if it == last { it = copy next })
+  if @form != next { tell_of_change() }
+}
+
+fn tell_of_change() {
+  toasts.show("That wasn't done, as the sheet has changed since you asked.", kind: :error)
 }
 
 live is_timing = @form.stage is :warming(_) or @form.is_in_round()

@@ -84,9 +84,8 @@ pub view Closing() {
 }
 
 fn ask_to_close() {
-  number = desk.form.number
-  question = "Close this sheet as {desk.form.verdict().name}?"
+  asked = copy desk.form
+  question = "Close this sheet as {asked.verdict().name}?"
   detail = "It becomes the customer's record, and only a leak can be added to it afterwards."
-  is_agreed = await dialog.confirm(question, detail: detail, accept: "Close it")
-  if is_agreed and desk.form.number == number { desk.write(:close) }
+  if await dialog.confirm(question, detail: detail, accept: "Close it") { desk.close(asked) }
 }
