@@ -1,6 +1,6 @@
-import test_tabs { open_tab }
+import test_tabs { css, open_tab, wait }
 
-import ./helpers { open_at_walk, press }
+import ./helpers { open_at_sealing, open_at_walk, press, shown }
 
 with test_tabs
 
@@ -19,4 +19,42 @@ test "a usual spot is added to the sweep's own words, but takes the place of ano
   tab.type("Where exactly (optional)", "Behind the wardrobe")
   for button in ["Skirting", "Skirting"] { press(tab, button) }
   expect tab.value("Where exactly (optional)") == "Behind the wardrobe, Skirting"
+}
+
+test "a name that's still to be added is kept, and holds each way on until it's dealt with" {
+  set_time_limit(120s)
+  is_planning = each(true, false)
+  tab = if is_planning { open_tab("/") } else { open_at_sealing() }
+  if not is_planning {
+    for button in ["Smoke has gone", css("summary")[..]] { press(tab, button) }
+  }
+
+  ways_on = if is_planning {
+    ["Try the sample", "Start warming"]
+  } else {
+    ["Start round 2", "Close the sheet"]
+  }
+
+  field = each("New place", "New seal")
+  tab.type(field, "Hatch")
+  for button in ["Record", "Sheet"] { press(tab, button) }
+  expect ways_on.all(button => tab.is_disabled(button))
+  expect shown(tab, ".unadded").starts_with("“Hatch” hasn't been added.")
+  if not is_planning { press(tab, css("summary")) }
+  expect tab.value(field) == "Hatch"
+  tab.type(field, " ")
+  expect ways_on.all(button => tab.is_enabled(button)) and shown(tab, ".unadded") == ""
+}
+
+test "a seal's name outlasts the smoke without holding up the walk, but not its sheet" {
+  tab = open_at_sealing()
+  tab.type("New seal", "Air brick")
+  for button in ["Soot door fitted", "Start the walk"] { press(tab, button) }
+  wait(3m)
+  expect tab.value("New seal") == "Air brick"
+  for button in ["Soot door removed", "File", "Start a blank sheet", "Throw it away"] {
+    press(tab, button)
+  }
+
+  expect tab.value("New seal") == ""
 }
