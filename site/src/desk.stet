@@ -9,6 +9,7 @@ import ./rules/sheet { Sheet, Step }
 live saved = storage.slot("sheet", pad.sample(1), area: :unsent)
 
 pub live form = @saved.value
+pub live number = @form.number
 pub live is_unreadable = @saved.is_unreadable
 
 // This is only for display. Every step reads the clock afresh.
@@ -19,9 +20,9 @@ pub var now = Clock.now()
 pub fn write(step: Step) -> ignorable Bool {
   moment = Clock.now()
   @now = moment
-  number = @form.number
-  is_taken = @saved.change(it => it.number == number and it.apply(step, moment))
-  if @form.number != number {
+  showing = @number
+  is_taken = @saved.change(it => it.number == showing and it.apply(step, moment))
+  if @number != showing {
     toasts.show("That wasn't written down, as another tab has started a new sheet.", kind: :error)
   }
 

@@ -13,6 +13,15 @@ var note = ""
 
 pub fn ask(about: Int?) { (@is_asking, @place, @note) = (true, about, "") }
 
+// A usual spot takes the place of another, but never of the sweep's own words.
+fn pick(spot: Str) {
+  if @note.is_blank() or usual_spots.has(@note) {
+    @note = spot
+  } else if not @note.contains(spot) {
+    @note = "{@note.trim()}, {spot}"
+  }
+}
+
 fn record() {
   is_taken = desk.write(:mark(@place else return, :smoke, @note.trim()))
 
@@ -20,11 +29,9 @@ fn record() {
   if is_taken { @is_asking = false } else { @place = none }
 }
 
-live sheet_number = desk.form.number
-
 // Another tab may start a new sheet, on which the chosen id would mean a different place.
 task close_with_the_sheet {
-  restart on @sheet_number
+  restart on desk.number
 
   @is_asking = false
 }
@@ -49,7 +56,7 @@ pub view LeakDialog() {
       </label>
       <div class="row">
         for spot in usual_spots {
-          <button type="button" class="small" on.click={@note = spot}>{spot}</button>
+          <button type="button" class="small" on.click={pick(spot)}>{spot}</button>
         }
       </div>
       <p class="notice smoke">"A leak fails the flue, and stays on this sheet for good."</p>

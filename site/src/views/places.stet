@@ -3,6 +3,7 @@ import icons { Icon }
 import extra/sortable { Sortable }
 
 import ../desk
+import ../drafts
 import ../rules/house { Correction, Floor, Place }
 import ./paper { Part }
 
@@ -58,11 +59,10 @@ pub view PlaceRow(place: Place) {
 }
 
 pub view NewPlace() {
-  var name = ""
   var floor = Floor.ground
 
   fn add() {
-    if desk.write(:add_place(@name.trim(), @floor)) { @name = "" }
+    if desk.write(:add_place(drafts.place.trim(), @floor)) { drafts.set_place("") }
     Window.focus("new-place")
   }
 
@@ -72,10 +72,11 @@ pub view NewPlace() {
       aria-label="New place"
       placeholder="A room or a cupboard"
       autocomplete="off"
-      value={edit @name}
+      value={drafts.place}
+      on.input={drafts.set_place(value)}
     />
     <select aria-label="Floor of the new place" value={edit @floor}><FloorOptions/></select>
-    <button disabled={@name.is_blank()}>"Add place"</button>
+    <button disabled={drafts.place.is_blank()}>"Add place"</button>
   </form>
 }
 

@@ -2,6 +2,7 @@
 import widgets/dialog
 
 import ../desk
+import ../drafts
 import ../rules/route
 import ../rules/sheet { Job }
 import ./findings { Findings, Outcome }
@@ -34,7 +35,8 @@ view NextRound() {
       }
     </ol>
     <Estimate/>
-    <button class="primary large" on.click={desk.write(:start_warming)}>
+    <drafts.Reminder/>
+    <button class="primary large" disabled={drafts.unadded is not none} on.click={desk.write(:start_warming)}>
       "Start round {number}"
     </button>
   </Part>
@@ -72,10 +74,11 @@ pub view Closing() {
         "The sheet can't be closed until these are ticked as removed: {still_in.join(", ")}."
       </p>
     }
+    <drafts.Reminder/>
     <button
       class="large"
       class.primary={desk.form.unchecked().is_empty()}
-      disabled={not desk.form.allows(:close)}
+      disabled={not desk.form.allows(:close) or drafts.unadded is not none}
       on.click={await ask_to_close()}
     >
       "Close the sheet"

@@ -1,6 +1,7 @@
 import icons { Icon }
 
 import ../desk
+import ../drafts
 import ../rules/seals { Seal, SealStep }
 import ./paper { Part }
 
@@ -48,17 +49,17 @@ view SealRow(seal: Seal) {
 }
 
 view NewSeal() {
-  var name = ""
-  live is_listed = desk.form.seals.any(seal => seal.name == @name.trim())
+  live is_listed = desk.form.seals.any(seal => seal.name == drafts.seal.trim())
 
-  <form on.submit={if desk.write(:seal(@name.trim(), :plan)) { @name = "" }}>
+  <form on.submit={if desk.write(:seal(drafts.seal.trim(), :plan)) { drafts.set_seal("") }}>
     <input
       aria-label="New seal"
       placeholder="Another opening"
       autocomplete="off"
-      value={edit @name}
+      value={drafts.seal}
+      on.input={drafts.set_seal(value)}
     />
-    <button disabled={@name.is_blank() or @is_listed}>"Add seal"</button>
+    <button disabled={drafts.seal.is_blank() or @is_listed}>"Add seal"</button>
     if @is_listed {
       <p class="hint">"That one's listed. Give each seal its own name."</p>
     }

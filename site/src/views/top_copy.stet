@@ -1,5 +1,6 @@
 // The sweep's own copy, which shows whatever the test needs of him next.
 import ../desk
+import ../drafts
 import ../rules/pad
 import ../rules/sheet { Stage }
 import ./job_details { JobDetails }
@@ -67,6 +68,8 @@ pub view TopCopy() {
   <LeakDialog/>
 }
 
+live can_start = desk.form.allows(:start_warming) and drafts.unadded is none
+
 view Welcome() {
   <div class="notice stack">
     <p>
@@ -77,7 +80,7 @@ view Welcome() {
     <div class="row">
       <button
         class="primary"
-        disabled={not desk.form.allows(:start_warming)}
+        disabled={not @can_start}
         on.click={desk.write(:start_warming)}
       >
         "Try the sample"
@@ -100,9 +103,10 @@ view Planning() {
   <SealList/>
   <div class="stack">
     <Estimate/>
+    <drafts.Reminder/>
     <button
       class="primary large"
-      disabled={not desk.form.allows(:start_warming)}
+      disabled={not @can_start}
       on.click={desk.write(:start_warming)}
     >
       "Start warming"
