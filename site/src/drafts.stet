@@ -19,5 +19,6 @@ task clear_with_the_sheet {
 
 pub view Reminder() {
   name = @unadded else return
+
   <p class="notice unadded">"“{name.trim()}” hasn't been added. Add it, or empty its box."</p>
 }

@@ -36,7 +36,11 @@ view NextRound() {
     </ol>
     <Estimate/>
     <drafts.Reminder/>
-    <button class="primary large" disabled={drafts.unadded is not none} on.click={desk.write(:start_warming)}>
+    <button
+      class="primary large"
+      disabled={drafts.unadded is not none}
+      on.click={desk.write(:start_warming)}
+    >
       "Start round {number}"
     </button>
   </Part>

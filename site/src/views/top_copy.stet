@@ -78,11 +78,7 @@ view Welcome() {
       "It's filled in for a sample house, with short times, so you can try it from your chair."
     </p>
     <div class="row">
-      <button
-        class="primary"
-        disabled={not @can_start}
-        on.click={desk.write(:start_warming)}
-      >
+      <button class="primary" disabled={not @can_start} on.click={desk.write(:start_warming)}>
         "Try the sample"
       </button>
       <StartButton start={:blank} label="Start a blank sheet"/>
@@ -104,11 +100,7 @@ view Planning() {
   <div class="stack">
     <Estimate/>
     <drafts.Reminder/>
-    <button
-      class="primary large"
-      disabled={not @can_start}
-      on.click={desk.write(:start_warming)}
-    >
+    <button class="primary large" disabled={not @can_start} on.click={desk.write(:start_warming)}>
       "Start warming"
     </button>
   </div>
