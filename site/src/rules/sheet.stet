@@ -179,6 +179,12 @@ spec fn is_next_stage(was: Sheet, step: Step, now: Moment, next: Stage) -> Bool 
 pub fn Sheet.apply(edit self, step: Step, now: Moment) -> Bool {
   claim result or identical(self, old self)
 
+  // The job and the times are what he last gave, and the sheet keeps its number.
+  claim @job == if step is :set_job(job) and old @stage is not :closed(_) { job } else { old @job }
+  claim @pace
+    == if step is :set_pace(times) and old @stage is not :closed(_) { times } else { old @pace }
+  claim @number == old @number
+
   // A place becomes clear only by its own tick, on the walk, while the smoke timer runs.
   claim every mark in @log.marks {
     if mark.finding == :clear and not (old @log.marks).has(mark) {
@@ -282,6 +288,24 @@ pub fn Sheet.apply(edit self, step: Step, now: Moment) -> Bool {
   // Only its own correction changes a place, or takes it off the list.
   claim every place in old @house.places {
     @house.places.has(place) or (step is :correct_place(id, _) and id == place.id)
+  }
+
+  // Until a place is on record, he can take it off, or change the floor that its stairs go by.
+  claim every place in old @house.places {
+    is_new = (every round in old @log.rounds { not round.stops.has(place.id) })
+      and every mark in old @log.marks { mark.place != place.id }
+    if step is :correct_place(id, correction)
+        and id == place.id
+        and is_new
+        and old @stage is not :closed(_) {
+      match correction {
+        :set_floor(floor) => @house.places.has(Place { ..place, floor })
+        :remove => not @house.has(id)
+        :rename(_) | :move(_) => any kept in @house.places {
+          kept.id == id and kept.floor == place.floor
+        }
+      }
+    }
   }
 
   // On an open sheet, each tick for a seal does what it says. That goes for fitting one again too.
