@@ -236,4 +236,7 @@ test "a sheet agrees with a plain model of the brief" (plan: List<Deed>, rounds:
     model.act(deed)
     expect_agreement(sheet, model, at(clock))
   }
+
+  // Wherever the job has got to, it comes back the same after a reload.
+  expect json.try_decode<Sheet>(json.encode(sheet)) == sheet
 }
