@@ -65,7 +65,7 @@ pub view Findings(form: Sheet, can_take_back: Bool = false) {
 
 view Leaks(form: Sheet) {
   for at, mark in form.log.leaks() key at {
-    place = form.house.place(mark.place) else continue
+    place = form.house.place(mark.place) else panic("every leak is at a listed place")
     <p class="notice smoke leak">
       <span class="typed">
         "Leak: {wording.full_name(form.house, place)}"
