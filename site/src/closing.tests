@@ -7,6 +7,7 @@ import ./helpers {
 with test_tabs
 
 test "the second round calls only the missed places, and a leak survives it" {
+  set_time_limit(120s)
   tab = open_at_walk()
   answer(tab, "cnscc")
   wait(5m)

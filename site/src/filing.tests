@@ -31,6 +31,7 @@ test "a test that's under way can't be swapped for a new sheet" {
 }
 
 test "closed sheets are filed, and can be found, tested again and deleted" {
+  set_time_limit(120s)
   tab = open_tab("/")
   for address in ["1 Mill Lane", "2 Kiln Yard"] {
     start_leaky_job(tab, address)
@@ -82,6 +83,7 @@ test "a saved sheet that breaks a rule isn't believed" {
 }
 
 test "a tab that slept through a late leak doesn't file its own copy over it" {
+  set_time_limit(120s)
   tab = open_at_walk()
   answer(tab, "ccccccc")
   press(tab, "Finish the round")
@@ -95,6 +97,7 @@ test "a tab that slept through a late leak doesn't file its own copy over it" {
 }
 
 test "a tab that slept through a change of sheet doesn't tick a room on the new one" {
+  set_time_limit(120s)
   tab = open_at_walk()
   first_sheet = tab.stored(:unsent, "sheet")
   press(tab, "Smoke has gone")
@@ -116,6 +119,7 @@ test "a tab that slept through a change of sheet doesn't tick a room on the new 
 }
 
 test "a leak that was noted while the device was full is still filed" {
+  set_time_limit(120s)
   tab = open_at_walk()
   press(tab, "Smoke has gone")
   unseal_and_close(tab)

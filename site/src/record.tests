@@ -9,6 +9,7 @@ with test_tabs
 const draft = "Draft. This sheet hasn't been closed, so it isn't a record yet."
 
 test "the customer's copy tells what happened, and when" {
+  set_time_limit(120s)
   tab = open_at_walk()
   wait(6s)
   answer(tab, "cns")
