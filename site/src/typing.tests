@@ -58,3 +58,11 @@ test "a seal's name outlasts the smoke without holding up the walk, but not its 
 
   expect tab.value("New seal") == ""
 }
+
+test "a place that's still to be added keeps its floor too" {
+  tab = open_tab("/")
+  tab.type("New place", "Box room")
+  tab.type("Floor of the new place", "Third floor")
+  for button in ["Record", "Sheet", "Add place"] { press(tab, button) }
+  expect tab.value("Floor of Box room") == tab.value("Floor of Nursery")
+}
