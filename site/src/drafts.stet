@@ -1,20 +1,24 @@
 // The place and the seal that have been typed but not yet added. They outlast their boxes, and
 // hold up the next round and the closing, or the sheet would go on without them.
 import ./desk
+import ./rules/house { Floor }
 
 pub var place = ""
+pub var floor = Floor.ground
 pub var seal = ""
 
 pub live unadded = [@place, @seal].first_where(name => not name.is_blank())
 
 pub fn set_place(name: Str) { @place = name }
 
+pub fn set_floor(chosen: Floor) { @floor = chosen }
+
 pub fn set_seal(name: Str) { @seal = name }
 
 task clear_with_the_sheet {
   restart on desk.number
 
-  (@place, @seal) = ("", "")
+  (@place, @floor, @seal) = ("", :ground, "")
 }
 
 pub view Reminder() {

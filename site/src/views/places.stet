@@ -59,10 +59,8 @@ pub view PlaceRow(place: Place) {
 }
 
 pub view NewPlace() {
-  var floor = Floor.ground
-
   fn add() {
-    if desk.write(:add_place(drafts.place.trim(), @floor)) { drafts.set_place("") }
+    if desk.write(:add_place(drafts.place.trim(), drafts.floor)) { drafts.set_place("") }
     Window.focus("new-place")
   }
 
@@ -75,7 +73,7 @@ pub view NewPlace() {
       value={drafts.place}
       on.input={drafts.set_place(value)}
     />
-    <select aria-label="Floor of the new place" value={edit @floor}><FloorOptions/></select>
+    <select aria-label="Floor of the new place" value={drafts.floor} on.change={drafts.set_floor(value)}><FloorOptions/></select>
     <button disabled={drafts.place.is_blank()}>"Add place"</button>
   </form>
 }
