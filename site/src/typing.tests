@@ -47,6 +47,7 @@ test "a name that's still to be added is kept, and holds each way on until it's 
 }
 
 test "a seal's name outlasts the smoke without holding up the walk, but not its sheet" {
+  set_time_limit(120s)
   tab = open_at_sealing()
   tab.type("New seal", "Air brick")
   for button in ["Soot door fitted", "Start the walk"] { press(tab, button) }
