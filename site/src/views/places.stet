@@ -73,7 +73,13 @@ pub view NewPlace() {
       value={drafts.place}
       on.input={drafts.set_place(value)}
     />
-    <select aria-label="Floor of the new place" value={drafts.floor} on.change={drafts.set_floor(value)}><FloorOptions/></select>
+    <select
+      aria-label="Floor of the new place"
+      value={drafts.floor}
+      on.change={drafts.set_floor(value)}
+    >
+      <FloorOptions/>
+    </select>
     <button disabled={drafts.place.is_blank()}>"Add place"</button>
   </form>
 }
