@@ -1,5 +1,5 @@
 // Leaks at places that aren't listed.
-import test_tabs { BrowserTab, css, wait }
+import test_tabs { BrowserTab, css, open_tab, wait }
 
 import ./helpers { answer, open_at_walk, press, shown }
 
@@ -27,4 +27,31 @@ test "a leak next door is noted on the walk, and the round goes on as it was" {
   wait(3m)
   expect shown(tab, ".missed .typed")
     == "Drawing room | Main bedroom | Linen press | Nursery | Stack in the loft"
+}
+
+test "an unlisted leak is taken and kept at every stage, from an empty sheet to a closed one" {
+  set_time_limit(120s)
+  tab = open_tab("/")
+  press(tab, "Start a blank sheet")
+  tab.type("New place", "Stove")
+  var leaks = List<Text>()
+  for at, way_on in [
+    ["Sheet"][..],
+    ["Add place", "Start warming"][..],
+    ["It's warm enough"][..],
+    ["Smoke is lit"][..],
+    ["Chimney pot fitted", "Start the walk"][..],
+    ["Clear", "Finish the round"][..],
+    ["Chimney pot removed", "Close the sheet", "Close it"][..],
+  ] {
+    for button in way_on { press(tab, button) }
+    note_leak_elsewhere(tab, "Attic {at}", "Loft")
+    leaks.push("Leak: Attic {at}.")
+    press(tab, "Record")
+    expect tab.texts(css(".leak .typed")) == leaks
+    press(tab, "Sheet")
+  }
+
+  tab.reload()
+  expect tab.texts(css(".leak .typed")) == leaks and tab.is_visible("See the customer's copy")
 }
