@@ -1,5 +1,6 @@
 // The places that a flue passes, in the order that the sweep walks them.
 import json { Json }
+import unicode
 
 pub table Floor | label: Str     | level: Int {
   cellar        | "Cellar"       | -1
@@ -19,6 +20,11 @@ claim every floor: Floor {
 }
 
 pub data Place { key id: Int, name: Text, floor: Floor }
+
+// Whether this is the place that the sweep means, whatever capitals and outer spaces he typed.
+pub fn Place.matches(self, name: Str, floor: Floor) -> Bool {
+  @floor == floor and unicode.name_key(@name) == unicode.name_key(name)
+}
 
 // The first place is the hearth, where every round begins.
 pub type House { pub readonly places: List<Place> = [], pub readonly next_id: Int = 0 }
@@ -72,6 +78,13 @@ pub fn House.add(edit self, name: Str, floor: Floor) {
   after = @places.find_last_where(place => Int(place.floor) <= Int(floor)) else 0
   @places.insert(min(after + 1, @places.size), Place { id: @next_id, name, floor })
   @next_id += 1
+}
+
+// Returns the id of the first place that matches, and adds one if none does.
+pub fn House.find_or_add(edit self, name: Str, floor: Floor) -> Int {
+  if @places.first_where(place => place.matches(name, floor)) is some(listed) { return listed.id }
+  @add(name, floor)
+  @next_id - 1
 }
 
 // A change to a place that's already listed. `move` gives its new position in the list.

@@ -35,6 +35,7 @@ pub type Step =
   | light
   | start_walk
   | mark(place: Int, finding: Finding, note: Text)
+  | leak_elsewhere(name: Text, floor: Floor, note: Text)
   | take_back(place: Int)
   | put_off(place: Int)
   | end_round
@@ -141,6 +142,7 @@ pub fn Sheet.allows(self, step: Step) -> Bool {
   match step {
     :mark(place, :smoke, _) => @house.has(place)
     :mark(place, _, _) | :put_off(place) => @house.has(place) and @stage is :walking
+    :leak_elsewhere(name, _, _) => not name.is_blank()
     :take_back(_) => @stage is :walking | :review
     :set_job(_) | :set_pace(_) => not @is_closed()
     :add_place(name, _) | :seal(name, _) => not @is_closed() and not name.is_blank()
@@ -173,6 +175,11 @@ spec fn is_next_stage(was: Sheet, step: Step, now: Moment, next: Stage) -> Bool 
     (:planning | :review, :close) if not is_sealed => next == :closed(now)
     else => next == was.stage
   }
+}
+
+spec fn mark_made(was: Sheet, place: Int, finding: Finding, note: Text, now: Moment) -> Mark {
+  round = if was.log.is_smoking(now) { some(was.log.rounds.size - 1) } else { none }
+  Mark { place, finding, at: now, round, note }
 }
 
 // Takes a step, or returns false if the rules refuse it.
@@ -218,10 +225,13 @@ pub fn Sheet.apply(edit self, step: Step, now: Moment) -> Bool {
     }
   }
 
-  // A tick writes one mark, which says what he said. No other step writes any.
+  // A tick or a leak writes one mark, which says what he said. No other step writes any.
   claim if step is :mark(place, finding, note) and result {
-    round = if old @log.is_smoking(now) { some(@log.rounds.size - 1) } else { none }
-    @log.marks == old @log.marks + [Mark { place, finding, at: now, round, note }]
+    @log.marks == old @log.marks + [mark_made(old self, place, finding, note, now)]
+  } else if step is :leak_elsewhere(name, floor, note) and result {
+    listed = (old @house.places).first_where(place => place.matches(name, floor))
+    id = listed?.id else old @house.next_id
+    @log.marks == old @log.marks + [mark_made(old self, id, :smoke, note, now)]
   } else {
     every mark in @log.marks { (old @log.marks).has(mark) }
   }
@@ -272,6 +282,23 @@ pub fn Sheet.apply(edit self, step: Step, now: Moment) -> Bool {
   claim if step is :mark(place, :smoke, _) and old @house.has(place) {
     @log.has(place, :smoke) and @verdict() == :failed
   }
+
+  // So is a leak somewhere else, if he names the place. That's listed, unless it already was.
+  claim if step is :leak_elsewhere(name, floor, _) {
+    result != name.is_blank()
+      and if result {
+        @verdict() == :failed
+          and if any place in old @house.places { place.matches(name, floor) } {
+            @house == old @house
+          } else {
+            @house.places.has(Place { id: old @house.next_id, name, floor })
+              and @house.places.size == old @house.places.size + 1
+          }
+      }
+  }
+
+  // Noting a leak never changes a round's stops, their order or its timer.
+  claim if step is :mark(_, :smoke, _) | :leak_elsewhere(_, _, _) { @log.rounds == old @log.rounds }
 
   // A place that was missed can't be dropped or renamed to get a pass.
   claim every place in old @house.places {
@@ -341,7 +368,14 @@ pub fn Sheet.apply(edit self, step: Step, now: Moment) -> Bool {
   }
 
   // A closed sheet takes nothing but a leak.
-  claim if old @stage is :closed(_) and step is not :mark(_, :smoke, _) { not result }
+  claim if old @stage is :closed(_) and result {
+    step is :mark(_, :smoke, _) | :leak_elsewhere(_, _, _)
+  }
+
+  // The customer's record never gains a place, unless smoke was seen there.
+  claim every place in @house.places {
+    if old @stage is :closed(_) { (old @house.places).has(place) or @log.has(place.id, :smoke) }
+  }
 
   if not @allows(step) { return false }
   match step {
@@ -360,6 +394,10 @@ pub fn Sheet.apply(edit self, step: Step, now: Moment) -> Bool {
     }
     :start_walk => @stage = :walking
     :mark(place, finding, note) => return @log.mark(place, finding, now, note: note)
+    :leak_elsewhere(name, floor, note) => {
+      place = @house.find_or_add(name, floor)
+      return @log.mark(place, :smoke, now, note: note)
+    }
     :take_back(place) => @log.take_back(place)
     :put_off(place) => @log.put_off(place)
     :end_round => {

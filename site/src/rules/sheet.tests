@@ -67,16 +67,34 @@ test "the result counts every place, the first and the last included" {
   expect sheet.verdict() == verdict
 }
 
+test "a leak elsewhere goes against the first place with its floor and name, however that's typed" {
+  var sheet = cottage()
+  for name in ["Zoë's room", "zoë's room"] { expect sheet.apply(:add_place(name, :first), at(0)) }
+  listed = copy sheet.house
+  typed = each("zoë's room", "ZOË'S ROOM", " Zoë's room\u{a0}")
+  expect sheet.apply(:leak_elsewhere(typed, :first, "Skirting"), at(1))
+  expect sheet.house == listed
+  expect sheet.log.leaks().map(mark => (mark.place, mark.note)) == [(3, "Skirting")]
+}
+
+test "a leak elsewhere needs a name" {
+  var sheet = cottage()
+  expect not sheet.apply(:leak_elsewhere(each("", "   ", "\u{a0}"), :first, ""), at(0))
+  expect sheet == cottage()
+}
+
 // The rest of this file is a plain model of the brief. It shares no code with the rules.
 
 type Room = Int where 0 <= it <= 4  // Rooms 3 and 4 are there only once they've been added.
 type Opening = pot | grate
+type Name = hearth | bedroom | loft | cupboard
 
 // What a sweep might do. `light` goes through warming too, so that random runs get to a walk.
 type Deed =
   | light
   | walk
   | mark(Room, Finding)
+  | leak_elsewhere(Name, Floor)
   | clear_next
   | take_back(Room)
   | leave_till_last(Room)
@@ -90,6 +108,7 @@ type Deed =
 
 type Model {
   floors: List<Floor> = [:ground, :first, :loft],  // Each room's number is its index here.
+  names: List<Name> = [:hearth, :bedroom, :loft],
   listed: List<Int> = [0, 1, 2],
   on_record: Set<Int> = Set(),
   leaking: Set<Int> = Set(),
@@ -155,8 +174,17 @@ fn Model.mark(edit self, room: Int, finding: Finding) {
   @trail.push((room, finding))
 }
 
+fn Model.add(edit self, name: Name, floor: Floor) -> Int {
+  var position = @listed.size
+  while position > 1 and Int(@floors[@listed[position - 1]]) > Int(floor) { position -= 1 }
+  @listed.insert(position, @floors.size)
+  @floors.push(floor)
+  @names.push(name)
+  @listed[position]
+}
+
 fn Model.act(edit self, deed: Deed) {
-  if @is_closed and deed is not :mark(_, :smoke) { return }
+  if @is_closed and deed is not :mark(_, :smoke) | :leak_elsewhere(_, _) { return }
   match deed {
     :light => if @smoke_left == 0 and not @missed().is_empty() {
       @round = @missed()
@@ -168,6 +196,11 @@ fn Model.act(edit self, deed: Deed) {
     }
     :walk => if @smoke_left > 0 and @sealed.size > 0 { @is_walking = true }
     :mark(room, finding) => @mark(room, finding)
+    :leak_elsewhere(name, floor) => {
+      known = @listed.first_where(room => @names[room] == name and @floors[room] == floor)
+      room = known else @add(name, floor)
+      @mark(room, :smoke)
+    }
     :clear_next => if @ahead().first() is some(room) { @mark(room, :clear) }
     :take_back(room) => {
       _ = @ticks.swap_remove(room)
@@ -175,12 +208,7 @@ fn Model.act(edit self, deed: Deed) {
     }
     :leave_till_last(room) => if @is_on_walk() { @round.sort_by(stop => stop == room) }
     :end_round => @smoke_left = 0
-    :add_place(floor) => {
-      var position = @listed.size
-      while position > 1 and Int(@floors[@listed[position - 1]]) > Int(floor) { position -= 1 }
-      @listed.insert(position, @floors.size)
-      @floors.push(floor)
-    }
+    :add_place(floor) => _ = @add(:cupboard, floor)
     :remove_place(room) => if not @on_record.has(room) { @listed.retain(other => other != room) }
     :fit(opening) => @sealed.add(opening)
     :unseal(opening) => @sealed.swap_remove(opening)
@@ -195,6 +223,7 @@ fn steps_for(sheet: Sheet, deed: Deed, now: Moment) -> List<Step> {
     :light => [:start_warming, :stop_warming, :light]
     :walk => [:start_walk]
     :mark(room, finding) => [:mark(room, finding, "")]
+    :leak_elsewhere(name, floor) => [:leak_elsewhere(name.name, floor, "")]
     :clear_next => [:mark(route.called(sheet)?.id else return [], :clear, "")]
     :take_back(room) => [:take_back(room)]
     :leave_till_last(room) => [:put_off(room)]
