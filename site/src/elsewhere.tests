@@ -1,7 +1,7 @@
 // Leaks at places that aren't listed.
 import test_tabs { BrowserTab, css, open_tab, wait }
 
-import ./helpers { answer, open_at_walk, press, shown }
+import ./helpers { answer, open_at_walk, press, shown, unseal_and_close }
 
 with test_tabs
 
@@ -54,4 +54,62 @@ test "an unlisted leak is taken and kept at every stage, from an empty sheet to 
 
   tab.reload()
   expect tab.texts(css(".leak .typed")) == leaks and tab.is_visible("See the customer's copy")
+}
+
+test "a sheet that was closed as passed gains a leak and its place, and is filed with both" {
+  set_time_limit(120s)
+  tab = open_at_walk()
+  answer(tab, "ccccccc")
+  press(tab, "Finish the round")
+  unseal_and_close(tab)
+  note_leak_elsewhere(tab, "Landing cupboard", "First floor")
+  expect shown(tab, ".stamp") == "Failed" and tab.is_visible("See the customer's copy")
+  press(tab, "Record")
+  expect shown(tab, ".reason").starts_with("Smoke was seen at: Landing cupboard. ")
+  expect shown(tab, ".leak").ends_with(", after the sheet was closed.")
+  record = shown(tab, ".reason, .leak")
+  tab.reload()
+  press(tab, "Record")
+  expect shown(tab, ".reason, .leak") == record
+  for button in ["Sheet", "Test this flue again"] { press(tab, button) }
+  expect tab.count(css(".places li")) == 8
+  for button in ["File", "No. 0001"] { press(tab, button) }
+  expect shown(tab, ".reason, .leak") == record and not tab.is_visible("Note a leak")
+}
+
+test "a blank name can't be recorded, and Cancel leaves neither a place nor a leak" {
+  tab = open_tab("/")
+  describe_place(tab, "   ", "First floor")
+  expect tab.is_disabled("Record leak")
+  tab.type("Name of the place", "Porch")
+  expect tab.is_enabled("Record leak")
+  press(tab, "Cancel")
+  expect shown(tab, ".verdict, .tally") == "Incomplete | 0 of 7 checked"
+  expect tab.is_enabled("Start warming")
+  press(tab, "Note a leak")
+  tab.type(css("dialog select"), "Somewhere else")
+  expect tab.value("Name of the place") == ""
+}
+
+test "a listed name means that place on its own floor, and a new place on another" {
+  tab = open_tab("/")
+  note_leak_elsewhere(tab, " nursery ", "Third floor")
+  expect shown(tab, ".tally") == "1 of 7 checked" and tab.is_disabled("Remove Nursery")
+  describe_place(tab, "Nursery ", "First floor")
+  for button in ["Skirting", "Record leak"] { press(tab, button) }
+  expect shown(tab, ".tally") == "2 of 8 checked"
+  press(tab, "Record")
+  expect shown(tab, ".reason")
+    .starts_with("Smoke was seen at: First floor Nursery, Third floor Nursery. ")
+  expect shown(tab, ".leak .typed")
+    == "Leak: Third floor Nursery. | Leak: First floor Nursery (Skirting)."
+}
+
+test "two tabs that name the same new place list it once, and keep both leaks" {
+  (tab, other) = (open_tab("/"), open_tab("/"))
+  for either in [tab, other] { describe_place(either, "Porch", "Ground floor") }
+  for either in [tab, other] { press(either, "Record leak") }
+  expect shown(tab, ".tally") == "1 of 8 checked"
+  press(tab, "Record")
+  expect shown(tab, ".leak .typed") == "Leak: Porch. | Leak: Porch."
 }

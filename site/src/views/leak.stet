@@ -1,17 +1,35 @@
 // Noting a leak. It takes a second press, since nothing can remove one.
+import unicode
 import widgets/dialog
 
 import ../desk
+import ../rules/house { Floor }
+import ../rules/sheet { Step }
+import ./places { FloorOptions }
 
 const usual_spots: List<Text> = [
   "Chimney breast", "Skirting", "Ceiling line", "Floorboards", "Mortar joint",
 ]
 
+const elsewhere = "elsewhere"
+
 var is_asking = false
-var place: Int? = none
+var choice = ""  // This is a listed place's id, or `elsewhere`, or empty until he has chosen.
+var name = ""
+var floor = Floor.ground
 var note = ""
 
-pub fn ask(about: Int?) { (@is_asking, @place, @note) = (true, about, "") }
+// This is none until he has said where the leak is.
+live step: Step? = if @choice == elsewhere and not @name.is_blank() {
+  :leak_elsewhere(unicode.trim(@name), @floor, @note.trim())
+} else {
+  @choice.to_int().map(id => Step.mark(id, :smoke, @note.trim()))
+}
+
+pub fn ask(about: Int?) {
+  @choice = about.map(id => "{id}") else ""
+  (@is_asking, @name, @floor, @note) = (true, "", :ground, "")
+}
 
 // A usual spot takes the place of another, but never of the sweep's own words.
 fn pick(spot: Str) {
@@ -23,10 +41,10 @@ fn pick(spot: Str) {
 }
 
 fn record() {
-  is_taken = desk.write(:mark(@place else return, :smoke, @note.trim()))
+  is_taken = desk.write(@step else return)
 
   // It's refused only if another tab has removed the place, and then he has to choose again.
-  if is_taken { @is_asking = false } else { @place = none }
+  if is_taken { @is_asking = false } else { @choice = "" }
 }
 
 // Another tab may start a new sheet, on which the chosen id would mean a different place.
@@ -43,13 +61,24 @@ pub view LeakDialog() {
       <h2>"Where did you see smoke?"</h2>
       <label>
         <span class="caption">"Place"</span>
-        <select value={edit @place}>
+        <select value={edit @choice}>
           <option value="">"Choose a place"</option>
           for listed in desk.form.house.places {
             <option value={listed.id}>"{listed.name}, {listed.floor.label}"</option>
           }
+          <option value={elsewhere}>"Somewhere else"</option>
         </select>
       </label>
+      if @choice == elsewhere {
+        <label>
+          <span class="caption">"Name of the place"</span>
+          <input autocomplete="off" value={edit @name}/>
+        </label>
+        <label>
+          <span class="caption">"Floor of the place"</span>
+          <select value={edit @floor}><FloorOptions/></select>
+        </label>
+      }
       <label>
         <span class="caption">"Where exactly (optional)"</span>
         <input autocomplete="off" value={edit @note}/>
@@ -64,7 +93,7 @@ pub view LeakDialog() {
         <button type="button" class="large" autofocus on.click={@is_asking = false}>
           "Cancel"
         </button>
-        <button class="primary danger large" disabled={@place is none}>"Record leak"</button>
+        <button class="primary danger large" disabled={@step is none}>"Record leak"</button>
       </footer>
     </form>
   </dialog.AlertDialog>

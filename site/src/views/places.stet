@@ -84,6 +84,6 @@ pub view NewPlace() {
   </form>
 }
 
-view FloorOptions() {
+pub view FloorOptions() {
   for floor in Floor.all { <option value={floor.name}>{floor.label}</option> }
 }

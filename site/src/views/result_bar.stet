@@ -15,7 +15,7 @@ pub view ResultBar() {
       <span>"{listed - desk.form.unchecked().size} of {listed} checked"</span>
       if sealed > 0 { " " <mark>"{sealed.with_noun("seal", "seals")} in"</mark> }
     </p>
-    <button disabled={listed == 0} on.click={leak.ask(none)}>
+    <button on.click={leak.ask(none)}>
       <Icon name={icons.cloud_fog}/>"Note a leak"
     </button>
   </footer>
