@@ -26,6 +26,7 @@ test "a double tap clears only one room" {
 }
 
 test "the boxes go when the smoke does" {
+  set_time_limit(120s)
   tab = open_at_walk()
   wait(145s)
   expect tab.is_visible("Clear")
@@ -34,6 +35,7 @@ test "the boxes go when the smoke does" {
 }
 
 test "a tick is timed by the clock, though the boxes haven't yet been taken away" {
+  set_time_limit(120s)
   tab = open_at_walk()
   wait(0.2s)
   tab.reload()  // The page now redraws its timer 0.2 seconds after the smoke thins.
@@ -59,6 +61,41 @@ test "round 2's call and warning count the stairs from the hearth" {
   expect shown(tab, ".outlook") == "On time. 0:50 needed for 1 stop, with 0:00 to spare."
   wait(1s)
   expect shown(tab, ".outlook").starts_with("These stops won't fit the smoke.")
+}
+
+test "a leak that's noted from another floor doesn't move the sweep, or change the warning" {
+  set_time_limit(120s)
+  tab = open_at_walk()
+  answer(tab, "cccccc")
+  wait(102.5s)  // That leaves 0:36 once the leak has been noted.
+  note_leak(tab, "Parlour hearth, Ground floor")
+  for _ in 0..2 {
+    expect shown(tab, ".outlook, .way")
+      == "On time. 0:20 needed for 1 stop, with 0:16 to spare. | Loft · Up 1 flight"
+    tab.reload()
+  }
+
+  wait(1m)
+  for button in ["Start round 2", "It's warm enough", "Smoke is lit", "Start the walk"] {
+    press(tab, button)
+  }
+
+  wait(110.5s)
+  note_leak(tab, "Nursery, Third floor")
+  for _ in 0..2 {
+    expect shown(tab, ".digits, .way") == "0:36 | Loft · Up 4 flights"
+    expect shown(tab, ".outlook").starts_with("These stops won't fit the smoke. 0:50 needed")
+    tab.reload()
+  }
+}
+
+test "a leak at the called stop moves the sweep there, whichever button notes it" {
+  set_time_limit(120s)
+  tab = open_at_walk()
+  answer(tab, "cc")
+  if each(true, false) { answer(tab, "s") } else { note_leak(tab, "Drawing room, First floor") }
+  expect shown(tab, ".call") == "Second floor · Up 1 flight Main bedroom"
+  expect shown(tab, ".outlook").starts_with("On time. 1:10 needed for 4 stops,")
 }
 
 test "a leak that's canceled leaves no trace, and one that outlasts the smoke is still taken" {
