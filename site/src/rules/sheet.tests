@@ -115,7 +115,7 @@ type Model {
   earlier: Map<Int, Finding> = Map(),  // These are the ticks of the rounds before the latest.
   ticks: Map<Int, Finding> = Map(),
   round: List<Int> = [],
-  trail: List<(Int, Finding)> = [],  // These are the marks made in this smoke, in order.
+  trail: List<(Int, Finding)> = [],  // These are this round's marks at a called stop, in order.
   sealed: Set<Opening> = Set(),
   smoke_left: Int = 0,
   is_walking: Bool = false,
@@ -162,16 +162,13 @@ fn Model.seconds_needed(self) -> Int {
 fn Model.is_on_walk(self) -> Bool { @smoke_left > 0 and @is_walking }
 
 fn Model.mark(edit self, room: Int, finding: Finding) {
+  if @is_on_walk() and @ahead().first() == room { @trail.push((room, finding)) }
   if finding == :smoke and @listed.has(room) {
     @leaking.add(room)
     @on_record.add(room)
   } else if @is_on_walk() and @ahead().has(room) {
     @ticks[room] = finding
-  } else {
-    return
   }
-
-  @trail.push((room, finding))
 }
 
 fn Model.add(edit self, name: Name, floor: Floor) -> Int {
