@@ -16,7 +16,15 @@ pub table Verdict | label: Str {
 }
 
 // `round` is the index of the round whose smoke was running. Only a leak can be without one.
-pub data Mark { place: Int, finding: Finding, at: Moment, round: Int?, note: Text = "" }
+pub data Mark {
+  place: Int,
+  finding: Finding,
+  at: Moment,
+  round: Int?,
+  note: Text = "",
+  // Whether its place was the stop being called. A mark that was saved without this still counts.
+  was_called: Bool = true,
+}
 
 pub data Round {
   warmed_seconds: Int,
@@ -163,14 +171,21 @@ pub fn Logbook.light(
 
 // Writes down what was seen, or returns false. A leak is always taken. The other findings need
 // running smoke, and a stop that's still to be answered.
-pub fn Logbook.mark(edit self, place: Int, finding: Finding, now: Moment, note: Str = "") -> Bool {
+pub fn Logbook.mark(
+  edit self,
+  place: Int,
+  finding: Finding,
+  now: Moment,
+  note: Str = "",
+  was_called: Bool = false,
+) -> Bool {
   claim result == (finding == :smoke or old (@is_smoking(now) and @stops_left().has(place)))
   claim if result { @has(place, finding) } else { identical(self, old self) }
 
   is_due = @is_smoking(now) and @stops_left().has(place)
   if finding != :smoke and not is_due { return false }
   round = if @is_smoking(now) { some(@rounds.size - 1) } else { none }
-  @marks.push(Mark { place, finding, at: now, round, note })
+  @marks.push(Mark { place, finding, at: now, round, note, was_called })
   true
 }
 

@@ -53,8 +53,15 @@ test "a late leak overrules a clear, and can't be taken back" {
   expect log.verdict(places) == :passed
   expect log.mark(1, :smoke, at(500), note: "Skirting")
   log.take_back(1)
-  expect log.standing(1)
-    == Mark { place: 1, finding: :smoke, at: at(500), round: none, note: "Skirting" }
+  expect log.standing(1) == Mark {
+    place: 1,
+    finding: :smoke,
+    at: at(500),
+    round: none,
+    note: "Skirting",
+    was_called: false,
+  }
+
   expect log.verdict(places) == :failed
 }
 

@@ -2,7 +2,7 @@
 import ./house { Floor, Place }
 import ./logbook { Mark }
 import ./pace { Forecast, forecast }
-import ./sheet { Sheet }
+import ./sheet { Sheet, Step }
 
 pub fn stops(form: Sheet) -> List<Place> {
   claim every place in result {
@@ -26,27 +26,27 @@ pub fn called(form: Sheet) -> Place? {
   if form.stage is :walking { stops(form).first() } else { none }
 }
 
-// The page can't see the sweep, so it takes him to be at this round's last mark. That may warn him
-// early, when he's already on the stairs.
+// The page can't see the sweep, so it takes him to be at the last stop that he marked while it was
+// being called in this round. It doesn't know about a detour, or that he's already on the stairs.
 pub fn last_floor(form: Sheet) -> Floor {
   spec marks = form.log.marks
 
   // Every round starts at the hearth, wherever the one before it ended.
   claim if form.house.places.first() is some(hearth)
-      and every mark in marks { not is_from_this_round(form, mark) } {
+      and every mark in marks { not moves_him(form, mark) } {
     result == hearth.floor
   }
 
   claim every at in 0..marks.size {
-    if is_from_this_round(form, marks[at])
-        and every later in at + 1..marks.size { not is_from_this_round(form, marks[later]) } {
+    if moves_him(form, marks[at])
+        and every later in at + 1..marks.size { not moves_him(form, marks[later]) } {
       any place in form.house.places { place.id == marks[at].place and place.floor == result }
     }
   }
 
   latest = form.log.rounds.size - 1
   if form.is_in_round()
-      and form.log.marks.last_where(it => it.round == latest) is some(mark)
+      and form.log.marks.last_where(it => it.round == latest and it.was_called) is some(mark)
       and form.house.place(mark.place) is some(place) {
     return place.floor
   }
@@ -54,8 +54,20 @@ pub fn last_floor(form: Sheet) -> Floor {
   form.house.hearth_floor()
 }
 
-spec fn is_from_this_round(form: Sheet, mark: Mark) -> Bool {
-  form.stage is :sealing | :walking and mark.round == form.log.rounds.size - 1
+spec fn moves_him(form: Sheet, mark: Mark) -> Bool {
+  form.stage is :sealing | :walking and mark.round == form.log.rounds.size - 1 and mark.was_called
+}
+
+// A leak away from the called stop never moves him, so it can't take stairs off his walk.
+pub proof fn stays_put_for_a_leak(form: Sheet, place: Int, note: Text, now: Moment) {
+  require called(form)?.id != place
+  claim if after_step(form, :mark(place, :smoke, note), now) is some(next) {
+    last_floor(next) == last_floor(form)
+  }
+}
+
+fn after_step(take form: Sheet, step: Step, now: Moment) -> Sheet? {
+  if form.apply(step, now) { form } else { none }
 }
 
 // Returns the flights from there to a place, as a negative number if they lead down.

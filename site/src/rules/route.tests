@@ -18,15 +18,34 @@ test "the sample's walk is seven looks and four flights" {
   expect outlook(walking(), start + 41s).reachable == 6
 }
 
-test "the stairs are counted from the last mark, and from the hearth for the next round" {
+test "the stairs are counted from the last called stop, and from the hearth for the next round" {
   var form = walking()
-  expect form.apply(:mark(5, :no_access, ""), start)
+  for place in 0..5 { expect form.apply(:put_off(place), start) }
+  expect form.apply(:mark(5, :no_access, ""), start) and form.apply(:put_off(6), start)
   expect legs(form) == [40, 10, 20, 20, 10, 30]
   for place in 0..5 { expect form.apply(:mark(place, :clear, ""), start) }
   expect legs(form) == [30]
   expect form.apply(:end_round, start)
   expect stops(form).map(place => place.name) == ["Nursery", "Stack in the loft"]
   expect legs(form) == [40, 20]
+}
+
+test "a leak at the first stop doesn't move him while he's still sealing" {
+  var form = walking()
+  for place in 0..5 { expect form.apply(:mark(place, :clear, ""), start) }
+  for step in [Step.end_round, :start_warming, :stop_warming, :light, :mark(5, :smoke, "")] {
+    expect form.apply(step, start)
+  }
+
+  expect legs(form) == [50]
+}
+
+test "a leak somewhere else moves him only if it names the called stop" {
+  var form = walking()
+  for place in 0..2 { expect form.apply(:mark(place, :clear, ""), start) }
+  (name, floor) = each(("drawing room", Floor.first), ("Landing", Floor.ground))
+  expect form.apply(:leak_elsewhere(name, :first, ""), start)
+  expect last_floor(form) == floor
 }
 
 test "round 2 is counted from the hearth, though round 1 ended upstairs" {

@@ -120,6 +120,10 @@ pub fn Sheet.is_at_rest(self) -> Bool { @stage is :planning | :review }
 
 pub fn Sheet.has_seal_in_place(self) -> Bool { @seals.any(seal => seal.is_in_place()) }
 
+fn Sheet.is_calling(self, place: Int) -> Bool {
+  @stage is :walking and @log.stops_left().first() == place
+}
+
 // Returns the step that a timer has made due, if one has.
 pub fn Sheet.step_due(self, now: Moment) -> Step? {
   claim (result == some(Step.end_round))
@@ -179,7 +183,8 @@ spec fn is_next_stage(was: Sheet, step: Step, now: Moment, next: Stage) -> Bool 
 
 spec fn mark_made(was: Sheet, place: Int, finding: Finding, note: Text, now: Moment) -> Mark {
   round = if was.log.is_smoking(now) { some(was.log.rounds.size - 1) } else { none }
-  Mark { place, finding, at: now, round, note }
+  was_called = was.stage is :walking and was.log.stops_left().first() == place
+  Mark { place, finding, at: now, round, note, was_called }
 }
 
 // Takes a step, or returns false if the rules refuse it.
@@ -393,10 +398,12 @@ pub fn Sheet.apply(edit self, step: Step, now: Moment) -> Bool {
       @stage = :sealing
     }
     :start_walk => @stage = :walking
-    :mark(place, finding, note) => return @log.mark(place, finding, now, note: note)
+    :mark(place, finding, note) => {
+      return @log.mark(place, finding, now, note: note, was_called: @is_calling(place))
+    }
     :leak_elsewhere(name, floor, note) => {
       place = @house.find_or_add(name, floor)
-      return @log.mark(place, :smoke, now, note: note)
+      return @log.mark(place, :smoke, now, note: note, was_called: @is_calling(place))
     }
     :take_back(place) => @log.take_back(place)
     :put_off(place) => @log.put_off(place)
