@@ -26,3 +26,5 @@ test "a bare number is in the field's own unit, and nonsense isn't read" {
   expect read_time(" 5 ", 60) == 300 and read_time("90", 1) == 90
   expect read_time(each("", "soon", "-1", "1:75", "1:5", "2.5", "99999999999999999"), 60) is none
 }
+
+expect read_time("1:-0", 60) is none
