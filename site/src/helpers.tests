@@ -7,6 +7,11 @@ pub fn press(tab: BrowserTab, target: Str) {
   wait(1s)
 }
 
+pub fn enter(tab: BrowserTab, field: Str, text: Str) {
+  tab.type(field, text)
+  tab.press("enter")
+}
+
 pub fn shown(tab: BrowserTab, selector: Str) -> Text { tab.texts(css(selector)).join(" | ") }
 
 // Opens the page and lights the smoke, which has been burning for a second when this returns.

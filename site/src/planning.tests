@@ -1,11 +1,8 @@
 import test_tabs { BrowserTab, css, open_tab, role }
 
-with test_tabs
+import ./helpers { enter }
 
-fn enter(tab: BrowserTab, field: Str, text: Str) {
-  tab.type(field, text)
-  tab.press("enter")
-}
+with test_tabs
 
 fn estimate(tab: BrowserTab) -> Text { tab.texts(css(".estimate")).join("") }
 

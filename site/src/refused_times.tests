@@ -1,6 +1,6 @@
 import test_tabs { css, open_tab, wait }
 
-import ./helpers { press, shown }
+import ./helpers { enter, note_leak, open_at_sealing, press, shown }
 
 with test_tabs
 
@@ -12,8 +12,7 @@ test "the test doesn't start on the old smoke time when a new one has been refus
   expect shown(tab, "[aria-current=step]").lower_ascii() == "plan"
   expect shown(tab, ".refused-time").starts_with("Smoke time was refused.")
   for (box, text) in [("Smoke time", "1:-0"), ("Each look", "5")] {
-    tab.type(box, text)
-    tab.press("enter")
+    enter(tab, box, text)
     expect tab.is_disabled("Start warming") and tab.is_disabled("Try the sample")
   }
 
@@ -30,4 +29,53 @@ test "the test doesn't start on the old smoke time when a new one has been refus
   expect shown(tab, ".refused-time").starts_with("Each look was refused.")
   for button in ["Close the sheet", "Close it"] { press(tab, button) }
   expect tab.is_visible("See the customer's copy")
+}
+
+const boxes = ["Warming time", "Smoke time", "Each flight of stairs", "Each look"]
+
+test "each box holds up each way to start, until it takes its old time again or a nudge" {
+  set_time_limit(120s)
+  is_planning = each(true, false)
+  tab = if is_planning { open_tab("/") } else { open_at_sealing() }
+  if not is_planning {
+    wait(150s)
+    press(tab, css("summary"))
+  }
+
+  starts = if is_planning { ["Try the sample", "Start warming"][..] } else { ["Start round 2"][..] }
+  for box in boxes {
+    for mend in ["retype", "less", "more"] {
+      good = tab.value(box)
+      enter(tab, box, "1.5")
+      expect starts.all(button => tab.is_disabled(button))
+      expect tab.texts(css(".refused-time strong")) == starts.map(_ => "{box} was refused.")
+      if mend == "retype" { enter(tab, box, good) } else { press(tab, "{box}: {mend}") }
+      expect starts.all(button => tab.is_enabled(button)) and shown(tab, ".refused-time") == ""
+    }
+  }
+}
+
+test "a refusal outlasts its box and another box's mending, but not a reload or a new sheet" {
+  tab = open_tab("/")
+  for box in boxes { enter(tab, box, "soon") }
+  for button in ["Each look: more", "Each look: less", "Record", "Sheet"] { press(tab, button) }
+  expect tab.value("Smoke time") == "soon" and tab.is_disabled("Start warming")
+  expect shown(tab, ".refused-time")
+    .starts_with("Warming time, Smoke time, Each flight of stairs were refused.")
+  is_reloaded = each(true, false)
+  if is_reloaded { tab.reload() } else { press(tab, "Start a blank sheet") }
+  expect tab.value("Smoke time") == if is_reloaded { "2:30" } else { "5:00" }
+  enter(tab, "New place", "Stove")
+  expect tab.is_enabled("Start warming") and shown(tab, ".refused-time, .refusal") == ""
+}
+
+test "a refused time holds up the lighting if another tab began the warming, but never a leak" {
+  tab = open_tab("/")
+  enter(tab, "Smoke time", "1.5")
+  press(open_tab("/"), "Start warming")
+  press(tab, "It's warm enough")
+  expect tab.is_disabled("Smoke is lit")
+  expect shown(tab, ".refused-time").starts_with("Smoke time was refused.")
+  note_leak(tab, "Nursery, Third floor")
+  expect shown(tab, ".verdict") == "Failed"
 }

@@ -28,3 +28,10 @@ test "a bare number is in the field's own unit, and nonsense isn't read" {
 }
 
 expect read_time("1:-0", 60) is none
+
+test "a time is read just when each of its parts is all digits" {
+  (minutes, seconds) =
+    (each("0", "1", "-0", "+1", " ", "1.0"), each("", ":00", ":30", ":-0", ":+5", ": 5"))
+  text = "{minutes}{seconds}"
+  expect (read_time(text, 60) is not none) == text.bytes.all(it => it.is_digit() or it == ':')
+}
