@@ -62,8 +62,8 @@ pub fn clock_text(seconds: Int) -> Text { "{seconds / 60}:{(seconds % 60).zero_p
 // Reads "4:30", or else a bare number, each of which is `unit` seconds.
 pub fn read_time(text: Str, unit: Int) -> Int? {
   (first, rest) = text.trim().cut(':')
-  count = Int(try u16.of(try first.to_int()))
+  count = Int(try u16.of(try first.parse_digits(10)))
   second = rest else return count * unit
-  seconds = try second.to_int()
-  if second.size == 2 and 0 <= seconds < 60 { count * 60 + seconds } else { none }
+  seconds = try second.parse_digits(10)
+  if second.size == 2 and seconds < 60 { count * 60 + seconds } else { none }
 }
