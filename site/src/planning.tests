@@ -40,7 +40,7 @@ test "a time that makes no sense is refused with a reason" {
   tab = open_tab("/")
   for text in ["0", "soon", "", "61"] {
     enter(tab, "Smoke time", text)
-    expect tab.value("Smoke time") == "2:30"
+    expect tab.value("Smoke time") == text and estimate(tab).contains("your 2:30 of smoke")
     expect tab.texts(css(".refusal")) == ["Give 0:10 to 60 minutes, such as 5 or 4:30."]
   }
 

@@ -71,11 +71,33 @@ test "a refusal outlasts its box and another box's mending, but not a reload or 
 
 test "a refused time holds up the lighting if another tab began the warming, but never a leak" {
   tab = open_tab("/")
+  press(tab, "Start warming")
+  warming = tab.stored(:unsent, "sheet")
+  press(tab, "Go back")
   enter(tab, "Smoke time", "1.5")
-  press(open_tab("/"), "Start warming")
+  if each(false, true) { tab.type("Smoke time", "1:30") }  // Its box goes before this is taken.
+  tab.store(:unsent, "sheet", warming)
   press(tab, "It's warm enough")
   expect tab.is_disabled("Smoke is lit")
   expect shown(tab, ".refused-time").starts_with("Smoke time was refused.")
   note_leak(tab, "Nursery, Third floor")
   expect shown(tab, ".verdict") == "Failed"
+}
+
+test "a button that can go no further neither starts a hold nor ends one" {
+  tab = open_tab("/")
+  enter(tab, "Each look", "600")
+  press(tab, "Each look: more")
+  expect shown(tab, ".refusal") == "Give up to 600 seconds, such as 15."
+  expect tab.value("Each look") == "10:00" and tab.is_enabled("Start warming")
+  enter(tab, "Each look", "601")
+  press(tab, "Each look: more")
+  expect tab.value("Each look") == "601" and tab.is_disabled("Start warming")
+}
+
+test "typing the same refused time again leaves it held, though its first digit is a good time" {
+  tab = open_tab("/")
+  for _ in 0..2 { enter(tab, "Smoke time", "1.5") }
+  press(tab, "Sheet")
+  expect tab.is_disabled("Start warming") and shown(tab, ".estimate").contains("your 2:30 of smoke")
 }

@@ -1,5 +1,6 @@
 // The three stages that come before a walk.
 import ../desk
+import ../drafts
 import ../rules/pace { clock_text }
 import ./paper { Part }
 import ./seal_list { SealList }
@@ -26,7 +27,9 @@ pub view Lighting() {
       "Have your seals to hand, and light the pellets in the hearth. "
       "Your {clock_text(desk.form.pace.smoke)} of smoke starts when you press, and can't be paused."
     </p>
-    <button class="primary large" on.click={desk.write(:light)}>"Smoke is lit"</button>
+    // A time can stand refused here if another tab began the warming.
+    <button class="primary large" disabled={not drafts.refused_times.is_empty()} on.click={desk.write(:light)}>"Smoke is lit"</button>
+    <drafts.RefusedTimes/>
     <button class="ghost" on.click={desk.write(:stand_down)}>"Go back"</button>
   </Part>
 }

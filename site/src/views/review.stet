@@ -38,11 +38,12 @@ view NextRound() {
     <drafts.Reminder/>
     <button
       class="primary large"
-      disabled={drafts.unadded is not none}
+      disabled={not drafts.can_start_round}
       on.click={desk.write(:start_warming)}
     >
       "Start round {number}"
     </button>
+    <drafts.RefusedTimes/>
   </Part>
 }
 

@@ -2,17 +2,10 @@
 import icons { Icon }
 
 import ../desk
-import ../rules/pace { Allowance, Pace, SmokeTime, WarmingTime, clock_text, read_time }
+import ../drafts
+import ../rules/pace { Allowance, Pace, Setting, SmokeTime, WarmingTime, clock_text, read_time }
 import ../rules/route
 import ./paper { Part }
-
-// `unit` is the seconds that a bare number stands for, and `nudge` what the buttons add.
-table Setting | label: Str              | unit: Int | nudge: Int | advice: Str {
-  warming     | "Warming time"          | 60        | 30         | "Give up to 60 minutes, such as 10 or 7:30."
-  smoke       | "Smoke time"            | 60        | 15         | "Give 0:10 to 60 minutes, such as 5 or 4:30."
-  per_flight  | "Each flight of stairs" | 1         | 5          | "Give up to 600 seconds, such as 20."
-  per_look    | "Each look"             | 1         | 5          | "Give up to 600 seconds, such as 15."
-}
 
 // Returns none if the setting can't be that long or that short.
 fn with_setting(times: Pace, setting: Setting, seconds: Int) -> Pace? {
@@ -38,13 +31,36 @@ pub view Times() {
 }
 
 view TimeField(setting: Setting, seconds: Int) {
-  var is_refused = false
+  var typing: Text? = none
 
-  fn set(wanted: Int?) {
-    @is_refused = true
-    times = with_setting(desk.form.pace, setting, wanted else return) else return
-    @is_refused = not desk.write(:set_pace(times))
+  // A button that can go no further leaves the box as it was, so it holds nothing up.
+  var is_at_limit = false
+
+  fn times_from(text: Str) -> Pace? {
+    with_setting(desk.form.pace, setting, try read_time(text, setting.unit))
   }
+
+  fn save(times: Pace) {
+    if desk.write(:set_pace(times)) { drafts.accept_time(setting) }
+  }
+
+  fn follow(text: Str) {
+    @typing = text
+    drafts.set_mended(times_from(text).map(_ => setting))
+  }
+
+  fn enter(text: Str) {
+    (@typing, @is_at_limit) = (none, false)
+    if times_from(text) is some(times) { save(times) } else { drafts.refuse_time(setting, text) }
+  }
+
+  fn nudge(change: Int) {
+    nudged = with_setting(desk.form.pace, setting, max(0, seconds + change))
+    @is_at_limit = nudged is none
+    if nudged is some(times) { save(times) }
+  }
+
+  refused = drafts.refused_texts.get(setting)
 
   <div>
     <span class="caption">{setting.label}</span>
@@ -52,25 +68,28 @@ view TimeField(setting: Setting, seconds: Int) {
       <button
         class="ghost icon"
         aria-label="{setting.label}: less"
-        on.click={set(max(0, seconds - setting.nudge))}
+        on.click={nudge(-setting.nudge)}
       >
         <Icon name={icons.minus}/>
       </button>
       <input
         aria-label={setting.label}
         autocomplete="off"
-        value={clock_text(seconds)}
-        on.change={set(read_time(value, setting.unit))}
+        aria-invalid={refused is not none}
+        value={@typing else refused else clock_text(seconds)}
+        on.input={follow(value)}
+        on.change={enter(value)}
+        on.blur={@typing = none}
       />
       <button
         class="ghost icon"
         aria-label="{setting.label}: more"
-        on.click={set(seconds + setting.nudge)}
+        on.click={nudge(setting.nudge)}
       >
         <Icon name={icons.plus}/>
       </button>
     </div>
-    if @is_refused { <p class="refusal" role="alert">{setting.advice}</p> }
+    if refused is not none or @is_at_limit { <p class="refusal" role="alert">{setting.advice}</p> }
   </div>
 }
 

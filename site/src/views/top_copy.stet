@@ -68,7 +68,7 @@ pub view TopCopy() {
   <LeakDialog/>
 }
 
-live can_start = desk.form.allows(:start_warming) and drafts.unadded is none
+live can_start = desk.form.allows(:start_warming) and drafts.can_start_round
 
 view Welcome() {
   <div class="notice stack">
@@ -83,6 +83,7 @@ view Welcome() {
       </button>
       <StartButton start={:blank} label="Start a blank sheet"/>
     </div>
+    <drafts.RefusedTimes/>
   </div>
 }
 
@@ -103,6 +104,7 @@ view Planning() {
     <button class="primary large" disabled={not @can_start} on.click={desk.write(:start_warming)}>
       "Start warming"
     </button>
+    <drafts.RefusedTimes/>
   </div>
 
   // A leak that shows before any smoke is lit may be the end of the job.
