@@ -119,7 +119,8 @@ test "a sheet that he agreed to close as passed isn't closed as incomplete" {
     press(tab, button)
   }
 
-  press(open_tab("/"), "Take back Nursery")
+  other = open_tab("/")
+  for button in ["Take back Nursery", "Take it back"] { press(other, button) }
   expect tab.is_visible("Close this sheet as passed?")
   press(tab, "Close it")
   expect tab.is_visible("Start round 2")

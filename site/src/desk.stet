@@ -41,6 +41,14 @@ pub fn close(asked: Sheet) {
   if read_newest() == asked { write(:close) } else { tell_of_change() }
 }
 
+// Takes a step that the sweep has agreed to, unless another tab has moved on from the round that
+// he was asked about.
+pub fn write_for_round(asked: Sheet, step: Step) {
+  newest = read_newest()
+  is_same_round = newest.number == asked.number and newest.log.rounds.size == asked.log.rounds.size
+  if not (is_same_round and write(step)) { tell_of_change() }
+}
+
 pub fn exchange(last: Sheet, next: Sheet) {
   @saved.change((edit it) => if it == last { it = copy next })
   if @form != next { tell_of_change() }

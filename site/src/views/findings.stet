@@ -2,6 +2,7 @@
 import fields
 import locale
 import extra/data_table
+import widgets/dialog
 
 import ../desk
 import ../rules/house { Place }
@@ -48,7 +49,7 @@ pub view Findings(form: Sheet, can_take_back: Bool = false) {
               <button
                 class="small"
                 aria-label="Take back {row.place}"
-                on.click={desk.write(:take_back(row.id))}
+                on.click={take_back(row.id)}
               >
                 "Take back"
               </button>
@@ -61,6 +62,23 @@ pub view Findings(form: Sheet, can_take_back: Bool = false) {
     </data_table.Table>
     <Leaks form={form}/>
   </Part>
+}
+
+action take_back(id: Int) {
+  skip if running
+
+  asked = copy desk.form
+  if asked.log.is_smoking(Clock.now()) or not asked.log.has(id, :clear) {
+    desk.write(:take_back(id))
+    return
+  }
+
+  place = asked.house.place(id) else panic("every mark is at a listed place")
+  question = "Take back the Clear for {wording.full_name(asked.house, place)}?"
+  detail = "The round is over, so only another round can clear it again."
+  if await dialog.confirm(question, detail: detail, accept: "Take it back", is_destructive: true) {
+    desk.write_for_round(asked, :take_back(id))
+  }
 }
 
 view Leaks(form: Sheet) {
