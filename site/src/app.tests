@@ -22,7 +22,7 @@ test "on a small phone, the three boxes are in reach and nothing runs off the si
     expect box.height >= 80.0 and box.y + box.height <= foot.y
   }
 
-  for button in ["Clear", "Smoke has gone", "Record", "File"] {
+  for button in ["Clear", "Smoke has gone", "End the round", "Record", "File"] {
     press(tab, button)
     expect not tab.overflows_horizontally(css("html"))
   }

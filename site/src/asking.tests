@@ -1,7 +1,9 @@
 // One stray press doesn't cost a round.
 import test_tabs { open_tab, wait }
 
-import ./helpers { answer, open_at_walk, press, shown }
+import ./helpers {
+  answer, fall_behind, note_leak, open_at_sealing, open_at_walk, press, shown, walk_again,
+}
 
 with test_tabs
 
@@ -53,4 +55,61 @@ test "a yes doesn't take back a Clear that another tab has won in a later round"
   press(tab, "Take it back")
   expect shown(tab, ".stamp") == "Passed"
   expect tab.is_visible("That wasn't done, as the sheet has changed since you asked.")
+}
+
+const question = "End the round now?"
+
+test "Smoke has gone asks while the timer runs on, and the question goes with the smoke" {
+  set_time_limit(120s)
+  tab = open_at_walk()
+  wait(86.5s)
+  expect shown(tab, ".digits") == "1:00"
+  tab.click("Smoke has gone")
+  wait(5s)
+  tab.click("Cancel")
+  expect shown(tab, ".digits, .called") == "0:55 | Parlour hearth"
+  wait(1s)
+  press(tab, "Smoke has gone")
+  expect tab.is_visible(question)
+  wait(54s)
+  expect not tab.is_visible(question)
+  for button in [
+    "Start round 2", "It's warm enough", "Smoke is lit", "Start the walk", "Smoke has gone",
+  ] {
+    press(tab, button)
+  }
+
+  tab.click("End the round")
+  expect tab.is_visible("Start round 3")
+}
+
+test "Smoke has gone asks during sealing too, unless no stops are left" {
+  tab = open_at_sealing()
+  press(tab, "Smoke has gone")
+  expect tab.is_visible("That leaves 7 stops for another round. The timer is still running.")
+  for button in ["Cancel", "Soot door fitted", "Start the walk"] { press(tab, button) }
+  answer(tab, "cccccnc")
+  for button in ["Finish the round", "Start round 2", "It's warm enough", "Smoke is lit"] {
+    press(tab, button)
+  }
+
+  note_leak(tab, "Nursery, Third floor")
+  press(tab, "Smoke has gone")
+  expect shown(tab, ".stamp") == "Failed" and not tab.is_visible(question)
+}
+
+test "another tab's tick leaves the question open, but a yes never ends its later round" {
+  set_time_limit(120s)
+  tab = open_at_walk()
+  press(tab, "Smoke has gone")
+  other = open_tab("/")
+  answer(other, "c")
+  expect tab.is_visible(question)
+  first_round = tab.stored(:unsent, "sheet")
+  walk_again(other)
+  expect not tab.is_visible(question)
+  other.close()
+  fall_behind(tab, first_round)
+  for button in ["Smoke has gone", "End the round"] { press(tab, button) }
+  expect tab.is_visible("Round 2") and shown(tab, ".called") == "Hall cupboard"
 }

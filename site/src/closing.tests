@@ -1,7 +1,8 @@
 import test_tabs { css, open_tab, wait }
 
 import ./helpers {
-  answer, note_leak, open_at_sealing, open_at_walk, press, shown, unseal_and_close, walk_again,
+  answer, end_round_early, note_leak, open_at_sealing, open_at_walk, press, shown, unseal_and_close,
+  walk_again,
 }
 
 with test_tabs
@@ -69,7 +70,7 @@ test "a place that's added after a pass has to be checked too" {
 
 test "the sheet closes only when every fitted seal is out" {
   tab = open_at_walk()
-  press(tab, "Smoke has gone")
+  end_round_early(tab)
   expect shown(tab, ".still-in").ends_with(": Fireplace opening, Chimney pot.")
   press(tab, "Fireplace opening removed")
   expect tab.is_disabled("Close the sheet") and shown(tab, ".still-in").ends_with(": Chimney pot.")
@@ -83,14 +84,17 @@ test "the sheet closes only when every fitted seal is out" {
 test "a seal that goes back in for round 2 has to come out again" {
   tab = open_at_walk()
   for button in [
-    "Smoke has gone", "Fireplace opening removed", "Chimney pot removed",
+    "Smoke has gone", "End the round", "Fireplace opening removed", "Chimney pot removed",
     "Start round 2", "It's warm enough", "Smoke is lit",
   ] {
     press(tab, button)
   }
 
   expect tab.is_disabled("Start the walk")
-  for button in ["Chimney pot removed", "Start the walk", "Smoke has gone"] { press(tab, button) }
+  for button in ["Chimney pot removed", "Start the walk", "Smoke has gone", "End the round"] {
+    press(tab, button)
+  }
+
   expect tab.is_disabled("Close the sheet") and shown(tab, ".still-in").ends_with(": Chimney pot.")
   press(tab, "Chimney pot removed")
   expect tab.is_enabled("Close the sheet")
@@ -129,7 +133,7 @@ test "a sheet that he agreed to close as passed isn't closed as incomplete" {
 test "a yes does nothing, and he's told, if the sheet has changed since the question" {
   set_time_limit(120s)
   tab = open_at_sealing()
-  press(tab, "Smoke has gone")
+  end_round_early(tab)
   (ply, ask, agree) =
     each(("Sheet", "Close the sheet", "Close it"), ("File", "Start a blank sheet", "Throw it away"))
   for button in [ply, ask] { press(tab, button) }
@@ -149,7 +153,7 @@ test "a yes does nothing, and he's told, if the sheet has changed since the ques
 test "a sheet with changes that couldn't be saved can still be closed" {
   tab = open_at_walk()
   tab.set_storage_full(true)
-  press(tab, "Smoke has gone")
+  end_round_early(tab)
   unseal_and_close(tab)
   expect tab.is_visible("See the customer's copy")
 }

@@ -53,7 +53,9 @@ pub view Reminder() {
 
 pub view RefusedTimes() {
   labels = @refused_times.map(setting => setting.label)
+
   if labels.is_empty() { return }
+
   (verb, object) = if labels.size == 1 { ("was", "it") } else { ("were", "each") }
 
   <p class="notice smoke refused-time">

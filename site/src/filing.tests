@@ -1,6 +1,8 @@
 import test_tabs { BrowserTab, css, open_tab, wait }
 
-import ./helpers { answer, fall_behind, note_leak, open_at_walk, press, shown, unseal_and_close }
+import ./helpers {
+  answer, end_round_early, fall_behind, note_leak, open_at_walk, press, shown, unseal_and_close,
+}
 
 with test_tabs
 
@@ -100,7 +102,7 @@ test "a tab that slept through a change of sheet doesn't tick a room on the new 
   set_time_limit(120s)
   tab = open_at_walk()
   first_sheet = tab.stored(:unsent, "sheet")
-  press(tab, "Smoke has gone")
+  end_round_early(tab)
   unseal_and_close(tab)
   press(tab, "Start a blank sheet")
   tab.type("New place", "Stove")
@@ -121,7 +123,7 @@ test "a tab that slept through a change of sheet doesn't tick a room on the new 
 test "a leak that was noted while the device was full is still filed" {
   set_time_limit(120s)
   tab = open_at_walk()
-  press(tab, "Smoke has gone")
+  end_round_early(tab)
   unseal_and_close(tab)
   tab.set_storage_full(true)
   note_leak(tab, "Nursery, Third floor")

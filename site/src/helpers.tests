@@ -31,11 +31,14 @@ pub fn open_at_walk() -> BrowserTab {
   tab
 }
 
+pub fn end_round_early(tab: BrowserTab) {
+  for button in ["Smoke has gone", "End the round"] { press(tab, button) }
+}
+
 // Ends the first round early, and goes on to the second round's walk, two seconds into its smoke.
 pub fn walk_again(tab: BrowserTab) {
-  for button in [
-    "Smoke has gone", "Start round 2", "It's warm enough", "Smoke is lit", "Start the walk",
-  ] {
+  end_round_early(tab)
+  for button in ["Start round 2", "It's warm enough", "Smoke is lit", "Start the walk"] {
     press(tab, button)
   }
 }

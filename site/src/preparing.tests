@@ -25,13 +25,15 @@ test "he can go back to the plan until the smoke is lit" {
 
 test "smoke that goes during sealing ends the round, and Go back then returns to its review" {
   tab = open_at_sealing()
-  for button in ["Smoke has gone", "Start round 2", "It's warm enough", "Go back"] {
+  for button in [
+    "Smoke has gone", "End the round", "Start round 2", "It's warm enough", "Go back",
+  ] {
     press(tab, button)
   }
 
   expect tab.count(css(".missed li")) == 7 and tab.is_enabled("Start round 2")
   press(tab, "Record")
-  expect shown(tab, ".round").ends_with("and timed for 0:01.")
+  expect shown(tab, ".round").ends_with("and timed for 0:02.")
 }
 
 test "the flue is warmed for the sweep's own time" {
@@ -76,14 +78,22 @@ test "the gauge draws the smoke that's left and the walk on one scale" {
 test "a seal that came out for round 2's warming is ticked as fitted when it goes back in" {
   tab = open_at_walk()
   for button in [
-    "Smoke has gone", "Start round 2", "Fireplace opening removed", "Chimney pot removed",
-    "It's warm enough", "Smoke is lit",
+    "Smoke has gone",
+    "End the round",
+    "Start round 2",
+    "Fireplace opening removed",
+    "Chimney pot removed",
+    "It's warm enough",
+    "Smoke is lit",
   ] {
     press(tab, button)
   }
 
   expect not tab.is_checked("Chimney pot fitted")
-  for button in ["Chimney pot fitted", "Start the walk", "Smoke has gone"] { press(tab, button) }
+  for button in ["Chimney pot fitted", "Start the walk", "Smoke has gone", "End the round"] {
+    press(tab, button)
+  }
+
   expect tab.is_disabled("Close the sheet") and shown(tab, ".still-in").ends_with(": Chimney pot.")
 }
 
@@ -94,7 +104,7 @@ test "wherever seals are listed, ticking what he did leaves the sheet agreeing w
     ["Sheet"][..],
     ["Start warming"][..],
     ["It's warm enough", "Smoke is lit"][..],
-    ["Smoke has gone"][..],
+    ["Smoke has gone", "End the round"][..],
   ] {
     for button in way_on { press(tab, button) }
     for is_in in [true, false, true, false] {

@@ -1,7 +1,8 @@
 import test_tabs { css, wait }
 
 import ./helpers {
-  answer, note_leak, open_at_walk, open_at_walk_of, press, shown, unseal_and_close, walk_again,
+  answer, end_round_early, note_leak, open_at_walk, open_at_walk_of, press, shown, unseal_and_close,
+  walk_again,
 }
 
 with test_tabs
@@ -50,15 +51,17 @@ test "an open sheet prints as a draft that warns of its seals, with no buttons" 
 test "each round has its own times, and a failed record still names what was missed" {
   tab = open_at_walk()
   answer(tab, "scccc")
-  for button in ["Smoke has gone", "Start round 2"] { press(tab, button) }
+  for button in ["Smoke has gone", "End the round", "Start round 2"] { press(tab, button) }
   wait(1m)
-  for button in ["Smoke is lit", "Start the walk", "Clear", "Smoke has gone", "Record"] {
+  for button in [
+    "Smoke is lit", "Start the walk", "Clear", "Smoke has gone", "End the round", "Record",
+  ] {
     press(tab, button)
   }
 
   expect tab.texts(css(".round")) == [
-    "Round 1 Warmed for 0:01. Lit Mar 1, 2027, 9:00 AM, and timed for 0:11.",
-    "Round 2 Warmed for 0:30. Lit Mar 1, 2027, 9:01 AM, and timed for 0:03.",
+    "Round 1 Warmed for 0:01. Lit Mar 1, 2027, 9:00 AM, and timed for 0:12.",
+    "Round 2 Warmed for 0:30. Lit Mar 1, 2027, 9:01 AM, and timed for 0:04.",
   ]
   expect tab.texts(css("tr", showing: "Nursery"))
     == ["Nursery Third floor Clear Round 2, 0:02 after lighting"]
@@ -71,7 +74,7 @@ test "the record has every leak, from each round and from after them" {
   answer(tab, "sc")
   walk_again(tab)
   answer(tab, "s")
-  press(tab, "Smoke has gone")
+  end_round_early(tab)
   note_leak(tab, "Hall cupboard, Ground floor")
   press(tab, "Record")
   expect tab.texts(css(".leak")) == [

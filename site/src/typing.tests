@@ -26,7 +26,7 @@ test "a name that's still to be added is kept, and holds each way on until it's 
   is_planning = each(true, false)
   tab = if is_planning { open_tab("/") } else { open_at_sealing() }
   if not is_planning {
-    for button in ["Smoke has gone", css("summary")[..]] { press(tab, button) }
+    for button in ["Smoke has gone", "End the round", css("summary")[..]] { press(tab, button) }
   }
 
   ways_on = if is_planning {

@@ -1,6 +1,8 @@
 import test_tabs { css, open_tab, wait }
 
-import ./helpers { answer, fall_behind, note_leak, open_at_walk, press, shown, walk_again }
+import ./helpers {
+  answer, end_round_early, fall_behind, note_leak, open_at_walk, press, shown, walk_again,
+}
 
 with test_tabs
 
@@ -137,7 +139,7 @@ test "the drawing shows the marks, the called stop, the seals and what's out of 
   expect shown(tab, ".spot.smoke") == "Drawing room"
   expect shown(tab, ".spot.here") == "Main bedroom"
   expect shown(tab, ".spot.late") == "Stack in the loft | Nursery"
-  press(tab, "Smoke has gone")
+  end_round_early(tab)
   press(tab, "Chimney pot removed")
   expect tab.count(css("svg .seal")) == 1 and tab.count(css("svg .seal.bottom")) == 1
 }

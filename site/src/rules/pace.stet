@@ -16,10 +16,10 @@ pub Pace is Json
 
 // `unit` is the seconds that a bare number stands for, and `nudge` what the buttons add.
 pub table Setting | label: Str              | unit: Int | nudge: Int | advice: Str {
-  warming     | "Warming time"          | 60        | 30         | "Give up to 60 minutes, such as 10 or 7:30."
-  smoke       | "Smoke time"            | 60        | 15         | "Give 0:10 to 60 minutes, such as 5 or 4:30."
-  per_flight  | "Each flight of stairs" | 1         | 5          | "Give up to 600 seconds, such as 20."
-  per_look    | "Each look"             | 1         | 5          | "Give up to 600 seconds, such as 15."
+  warming         | "Warming time"          | 60        | 30         | "Give up to 60 minutes, such as 10 or 7:30."
+  smoke           | "Smoke time"            | 60        | 15         | "Give 0:10 to 60 minutes, such as 5 or 4:30."
+  per_flight      | "Each flight of stairs" | 1         | 5          | "Give up to 600 seconds, such as 20."
+  per_look        | "Each look"             | 1         | 5          | "Give up to 600 seconds, such as 15."
 }
 
 // Returns the time that each stop takes: the stairs from the one before, up or down, and a look.

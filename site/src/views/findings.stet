@@ -46,11 +46,7 @@ pub view Findings(form: Sheet, can_take_back: Bool = false) {
               {row.timing}
             </small>
             if can_take_back and finding != :smoke and form.log.is_answered(row.id) {
-              <button
-                class="small"
-                aria-label="Take back {row.place}"
-                on.click={take_back(row.id)}
-              >
+              <button class="small" aria-label="Take back {row.place}" on.click={take_back(row.id)}>
                 "Take back"
               </button>
             }

@@ -4,6 +4,7 @@ import ../drafts
 import ../rules/pace { clock_text }
 import ./paper { Part }
 import ./seal_list { SealList }
+import ./smoke_gone
 import ./timer { SmokeTimer, Timer }
 
 pub view Warming() {
@@ -28,7 +29,13 @@ pub view Lighting() {
       "Your {clock_text(desk.form.pace.smoke)} of smoke starts when you press, and can't be paused."
     </p>
     // A time can stand refused here if another tab began the warming.
-    <button class="primary large" disabled={not drafts.refused_times.is_empty()} on.click={desk.write(:light)}>"Smoke is lit"</button>
+    <button
+      class="primary large"
+      disabled={not drafts.refused_times.is_empty()}
+      on.click={desk.write(:light)}
+    >
+      "Smoke is lit"
+    </button>
     <drafts.RefusedTimes/>
     <button class="ghost" on.click={desk.write(:stand_down)}>"Go back"</button>
   </Part>
@@ -51,6 +58,6 @@ pub view Sealing() {
     if not can_walk {
       <p class="hint">"The walk needs at least one seal in place."</p>
     }
-    <button class="ghost" on.click={desk.write(:end_round)}>"Smoke has gone"</button>
+    <button class="ghost" on.click={smoke_gone.ask()}>"Smoke has gone"</button>
   </div>
 }

@@ -81,11 +81,7 @@ view TimeField(setting: Setting, seconds: Int) {
         on.change={enter(value)}
         on.blur={@typing = none}
       />
-      <button
-        class="ghost icon"
-        aria-label="{setting.label}: more"
-        on.click={nudge(setting.nudge)}
-      >
+      <button class="ghost icon" aria-label="{setting.label}: more" on.click={nudge(setting.nudge)}>
         <Icon name={icons.plus}/>
       </button>
     </div>

@@ -8,6 +8,7 @@ import ../rules/route
 import ../rules/wording
 import ./leak
 import ./paper { Part }
+import ./smoke_gone
 import ./timer { SmokeTimer }
 
 pub view Walk() {
@@ -60,6 +61,6 @@ view Call(place: Place) {
     <button class="end" disabled={next is none} on.click={desk.write(:put_off(place.id))}>
       "Leave till last"
     </button>
-    <button on.click={desk.write(:end_round)}>"Smoke has gone"</button>
+    <button on.click={smoke_gone.ask()}>"Smoke has gone"</button>
   </div>
 }
