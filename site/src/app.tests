@@ -27,3 +27,16 @@ test "on a small phone, the three boxes are in reach and nothing runs off the si
     expect not tab.overflows_horizontally(css("html"))
   }
 }
+
+test "on a small phone, a refused time's notice and Record leak are in sight" {
+  tab = open_tab("/")
+  tab.resize(375, 667)
+  tab.type("Smoke time", "1.5")
+  press(tab, "Start warming")
+  notice = tab.bounding_box(css(".estimate ~ .refused-time"))
+  expect notice.y >= 0.0 and notice.y + notice.height <= tab.bounding_box(css(".paper > footer")).y
+  press(tab, "Note a leak")
+  tab.type(css("dialog select"), "Somewhere else")
+  (button, frame) = (tab.bounding_box("Record leak"), tab.bounding_box(css("dialog")))
+  expect button.y + button.height <= frame.y + frame.height
+}

@@ -101,3 +101,18 @@ test "typing the same refused time again leaves it held, though its first digit 
   press(tab, "Sheet")
   expect tab.is_disabled("Start warming") and shown(tab, ".estimate").contains("your 2:30 of smoke")
 }
+
+test "a press on a seal or on Close the sheet counts, though it's what has the time refused" {
+  set_time_limit(120s)
+  tab = open_at_sealing()
+  tab.resize(each(375, 1280), 800)
+  for button in ["Soot door fitted", "Smoke has gone", "End the round", css("summary")[..]] {
+    press(tab, button)
+  }
+
+  tab.type("Each look", "601")
+  press(tab, "Soot door removed")
+  tab.type("Smoke time", "1.5")
+  for button in ["Close the sheet", "Close it"] { press(tab, button) }
+  expect tab.is_visible("See the customer's copy")
+}
