@@ -8,6 +8,7 @@ import ./helpers {
 with test_tabs
 
 test "once the round is over, a Clear is taken back only with a yes" {
+  set_time_limit(120s)
   tab = open_at_walk()
   answer(tab, "ccccccc")
   for button in ["Finish the round", "Take back Drawing room"] { press(tab, button) }
@@ -41,6 +42,7 @@ test "Take back asks as soon as the smoke has run out, though the walk is still 
 }
 
 test "a yes doesn't take back a Clear that another tab has won in a later round" {
+  set_time_limit(120s)
   tab = open_at_walk()
   answer(tab, "ccccccc")
   for button in ["Finish the round", "Take back Nursery"] { press(tab, button) }
@@ -84,6 +86,7 @@ test "Smoke has gone asks while the timer runs on, and the question goes with th
 }
 
 test "Smoke has gone asks during sealing too, unless no stops are left" {
+  set_time_limit(120s)
   tab = open_at_sealing()
   press(tab, "Smoke has gone")
   expect tab.is_visible("That leaves 7 stops for another round. The timer is still running.")

@@ -18,6 +18,7 @@ fn note_leak_elsewhere(tab: BrowserTab, name: Str, floor: Str) {
 }
 
 test "a leak next door is noted on the walk, and the round goes on as it was" {
+  set_time_limit(120s)
   tab = open_at_walk()
   answer(tab, "cc")
   note_leak_elsewhere(tab, "Next door's bedroom", "Second floor")

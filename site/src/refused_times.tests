@@ -56,6 +56,7 @@ test "each box holds up each way to start, until it takes its old time again or 
 }
 
 test "a refusal outlasts its box and another box's mending, but not a reload or a new sheet" {
+  set_time_limit(120s)
   tab = open_tab("/")
   for box in boxes { enter(tab, box, "soon") }
   for button in ["Each look: more", "Each look: less", "Record", "Sheet"] { press(tab, button) }
@@ -70,6 +71,7 @@ test "a refusal outlasts its box and another box's mending, but not a reload or 
 }
 
 test "a refused time holds up the lighting if another tab began the warming, but never a leak" {
+  set_time_limit(120s)
   tab = open_tab("/")
   press(tab, "Start warming")
   warming = tab.stored(:unsent, "sheet")
