@@ -1,5 +1,5 @@
 // Sheets in the form that earlier releases saved. They have to go on opening as they did.
-import test_tabs { open_tab }
+import test_tabs { BrowserTab, open_tab }
 
 import ./helpers { press, shown }
 
@@ -23,9 +23,7 @@ const closed = on_the_walk
   .replace(`"walking"`, `{"closed":"2027-03-01T08:59:40.000Z"}`)
 
 test "a walk that an earlier release saved goes on from where it was" {
-  tab = open_tab("/")
-  tab.store(:unsent, "sheet", on_the_walk)
-  tab.reload()
+  tab = open_saved(on_the_walk)
   expect shown(tab, ".call, .verdict, .tally")
     == "Loft · Up 1 flight Loft | Failed | 2 of 3 checked"
 }
@@ -38,4 +36,43 @@ test "a sheet that an earlier release filed has the same record" {
   expect shown(tab, ".stamp, .leak")
     == "Failed | Leak: Bedroom (Skirting). Noted Mar 1, 2027, 8:59 AM."
   expect shown(tab, ".reason").ends_with("Not checked while there was smoke to see: Loft.")
+}
+
+// The sample, as the release before Left open saved it, ten seconds into its smoke.
+const sample_at_sealing =
+  `{"number":1,"job":{"customer":"Mrs Edith Marlowe","address":"9 Sample Terrace, Soothill",`
+    + `"flue":"Parlour open fire, brick flue","sweep":"Tom Grimes","remarks":""},`
+    + `"pace":{"warming":30,"smoke":150,"per_flight":10,"per_look":10},`
+    + `"house":{"places":[{"id":0,"name":"Parlour hearth","floor":"ground"},`
+    + `{"id":1,"name":"Hall cupboard","floor":"ground"},`
+    + `{"id":2,"name":"Drawing room","floor":"first"},`
+    + `{"id":3,"name":"Main bedroom","floor":"second"},`
+    + `{"id":4,"name":"Linen press","floor":"second"},{"id":5,"name":"Nursery","floor":"third"},`
+    + `{"id":6,"name":"Stack in the loft","floor":"loft"}],"next_id":7},`
+    + `"seals":[{"name":"Fireplace opening","state":{"fitted":"2027-03-01T08:59:51.000Z"}},`
+    + `{"name":"Chimney pot","state":"planned"},{"name":"Soot door","state":"planned"}],`
+    + `"log":{"rounds":[{"warmed_seconds":1,"lit_at":"2027-03-01T08:59:50.000Z",`
+    + `"thins_at":"2027-03-01T09:02:20.000Z","stops":[0,1,2,3,4,5,6]}],"marks":[]},`
+    + `"stage":"sealing"}`
+
+const two_clears =
+  `{"place":0,"finding":"clear","at":"2027-03-01T08:59:53.000Z","round":0,"note":"",`
+    + `"was_called":true},`
+    + `{"place":1,"finding":"clear","at":"2027-03-01T08:59:54.000Z","round":0,"note":"",`
+    + `"was_called":true}`
+
+const sample_on_the_walk =
+  sample_at_sealing.replace("[]", "[{two_clears}]").replace(`"sealing"`, `"walking"`)
+
+fn open_saved(saved: Str) -> BrowserTab {
+  tab = open_tab("/")
+  tab.store(:unsent, "sheet", saved)
+  tab.reload()
+  tab
+}
+
+test "a walk that was saved with only one of its seals in goes on" {
+  tab = open_saved(sample_on_the_walk)
+  expect shown(tab, ".called") == "Drawing room"
+  expect shown(tab, ".outlook").starts_with("On time. 1:30 needed for 5 stops,")
 }
