@@ -14,7 +14,7 @@ test "the second round calls only the missed places, and a leak survives it" {
   wait(5m)
   expect shown(tab, ".missed li")
     == "Hall cupboard Ground floor, no access | Nursery Third floor, not reached | Stack in the loft Loft, not reached"
-  expect shown(tab, ".estimate").starts_with("A walk of 3 stops takes 1:10 of")
+  expect shown(tab, ".estimate").starts_with("Sealing and a walk of 3 stops take 1:40 of")
   press(tab, "Start round 2")
   expect tab.is_visible("The flue is still sealed. Open it before you put any heat in.")
   for button in ["It's warm enough", "Smoke is lit", "Start the walk"] { press(tab, button) }

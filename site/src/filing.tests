@@ -20,6 +20,7 @@ test "a blank sheet needs a place, and isn't thrown away unasked" {
   press(tab, "Start a blank sheet")
   expect tab.is_disabled("Start warming") and shown(tab, ".verdict") == "Incomplete"
   expect tab.value("Sweep") == "" and tab.value("Warming time") == "10:00"
+  expect tab.value("Sealing time") == "1:00"
   tab.type("Customer", "Mr Ash")
   for button in ["File", "Practise on the sample", "Cancel", "Sheet"] { press(tab, button) }
   expect tab.value("Customer") == "Mr Ash"
@@ -38,17 +39,20 @@ test "closed sheets are filed, and can be found, tested again and deleted" {
   for address in ["1 Mill Lane", "2 Kiln Yard"] {
     start_leaky_job(tab, address)
     tab.type("Sweep", "Bert")
-    for button in ["Smoke time: more", "Close the sheet", "Close it"] { press(tab, button) }
+    for button in ["Smoke time: more", "Sealing time: more", "Close the sheet", "Close it"] {
+      press(tab, button)
+    }
   }
 
   for button in ["File", "Practise on the sample", "Start a blank sheet"] { press(tab, button) }
   expect tab.value("Sweep") == "Bert" and tab.value("Smoke time") == "5:30"
+  expect tab.value("Sealing time") == "1:30"
   tab.reload()
   press(tab, "File")
   expect shown(tab, "tbody tr")
     == "No. 0003 2 Kiln Yard Mar 1, 2027 Failed | No. 0002 1 Mill Lane Mar 1, 2027 Failed"
   for button in ["No. 0002", "Test this flue again", "Throw it away"] { press(tab, button) }
-  expect tab.value("Address") == "1 Mill Lane"
+  expect tab.value("Address") == "1 Mill Lane" and tab.value("Sealing time") == "1:15"
   expect shown(tab, ".serial, .verdict, .tally") == "No. 0006 | Incomplete | 0 of 1 checked"
   for button in ["File", "No. 0002", "Delete", "Cancel", "All sheets"] { press(tab, button) }
   for button in ["No. 0003", "Delete", "Delete it"] { press(tab, button) }

@@ -47,12 +47,26 @@ test "the flue is warmed for the sweep's own time" {
 
 test "sealing uses up smoke, and the warning comes as soon as the walk won't fit" {
   tab = open_at_sealing()
-  wait(39.5s)
+  wait(9.5s)
+  expect shown(tab, ".outlook, .sealing-left")
+    == "On time. 2:10 needed for 7 stops, with 0:10 to spare. | That includes 0:20 more for sealing."
+  wait(25s)
+  expect shown(tab, ".outlook") == "On time. 1:50 needed for 7 stops, with 0:05 to spare."
+  wait(5s)
   expect shown(tab, ".outlook") == "On time. 1:50 needed for 7 stops, with 0:00 to spare."
   wait(1s)
   expect shown(tab, ".digits") == "1:49"
   expect shown(tab, ".outlook")
     == "These stops won't fit the smoke. 1:50 needed for 7 stops. There's time for 6."
+  expect tab.is_visible("Start the walk")
+}
+
+test "the sealing time that he doesn't use is his to spare on the walk" {
+  tab = open_at_sealing()
+  for seal in ["Fireplace opening", "Chimney pot", "Soot door"] { press(tab, "{seal} fitted") }
+  wait(6.5s)
+  tab.click("Start the walk")
+  expect shown(tab, ".outlook") == "On time. 1:50 needed for 7 stops, with 0:30 to spare."
 }
 
 test "the walk waits for a seal, which can't be unticked or dropped" {

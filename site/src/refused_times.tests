@@ -31,7 +31,7 @@ test "the test doesn't start on the old smoke time when a new one has been refus
   expect tab.is_visible("See the customer's copy")
 }
 
-const boxes = ["Warming time", "Smoke time", "Each flight of stairs", "Each look"]
+const boxes = ["Warming time", "Smoke time", "Sealing time", "Each flight of stairs", "Each look"]
 
 test "each box holds up each way to start, until it takes its old time again or a nudge" {
   set_time_limit(120s)
@@ -62,7 +62,7 @@ test "a refusal outlasts its box and another box's mending, but not a reload or 
   for button in ["Each look: more", "Each look: less", "Record", "Sheet"] { press(tab, button) }
   expect tab.value("Smoke time") == "soon" and tab.is_disabled("Start warming")
   expect shown(tab, ".refused-time")
-    .starts_with("Warming time, Smoke time, Each flight of stairs were refused.")
+    .starts_with("Warming time, Smoke time, Sealing time, Each flight of stairs were refused.")
   is_reloaded = each(true, false)
   if is_reloaded { tab.reload() } else { press(tab, "Start a blank sheet") }
   expect tab.value("Smoke time") == if is_reloaded { "2:30" } else { "5:00" }

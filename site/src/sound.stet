@@ -33,7 +33,7 @@ const urgent = [988.0, 740.0, 988.0, 740.0]
 live wanted = storage.slot("sound", true)
 live call = wording.call(desk.form)
 live called_id = route.called(desk.form)?.id
-live is_behind = desk.form.is_in_round() and not route.outlook(desk.form, desk.now).fits()
+live is_behind = desk.form.is_in_round() and route.outlook(desk.form, desk.now).misses_a_stop()
 
 var audio: AudioContext? = none
 

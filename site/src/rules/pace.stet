@@ -3,11 +3,13 @@ import json { Json }
 
 pub type WarmingTime = Int where 0 <= it <= 3600
 pub type SmokeTime = Int where 10 <= it <= 3600
+pub type SealingTime = Int where 0 <= it <= 3600
 pub type Allowance = Int where 0 <= it <= 600
 
 pub data Pace {
   warming: WarmingTime = 600,
   smoke: SmokeTime = 300,
+  sealing: SealingTime = 0,  // This is for a sheet that was saved without one. See `pad.blank`.
   per_flight: Allowance = 20,
   per_look: Allowance = 15,
 }
@@ -18,6 +20,7 @@ pub Pace is Json
 pub table Setting | label: Str              | unit: Int | nudge: Int | advice: Str {
   warming         | "Warming time"          | 60        | 30         | "Give up to 60 minutes, such as 10 or 7:30."
   smoke           | "Smoke time"            | 60        | 15         | "Give 0:10 to 60 minutes, such as 5 or 4:30."
+  sealing         | "Sealing time"          | 60        | 15         | "Give up to 60 minutes, such as 1 or 1:30."
   per_flight      | "Each flight of stairs" | 1         | 5          | "Give up to 600 seconds, such as 20."
   per_look        | "Each look"             | 1         | 5          | "Give up to 600 seconds, such as 15."
 }
@@ -50,18 +53,23 @@ pub fn Pace.legs(self, start: Int, levels: [Int]) -> List<Int> {
 // The first `reachable` of the `stops` can be done before the smoke thins.
 pub data Forecast { stops: Int, reachable: Int, needed: Int, smoke_left: Int }
 
-pub fn Forecast.fits(self) -> Bool { @reachable == @stops }
+pub fn Forecast.fits(self) -> Bool { @needed <= @smoke_left }
 
-pub fn forecast(legs: [Int], smoke_left: Int) -> Forecast {
+pub fn Forecast.misses_a_stop(self) -> Bool { @reachable < @stops }
+
+// The sealing comes ahead of the first leg.
+pub fn forecast(sealing: Int, legs: [Int], smoke_left: Int) -> Forecast {
   require smoke_left >= 0
-  claim result.needed == legs.sum()
-  claim result.fits() == (legs.sum() <= smoke_left)
-  claim 0 <= result.reachable <= legs.size and legs[..result.reachable].sum() <= smoke_left
-  claim result.fits() or legs[..result.reachable + 1].sum() > smoke_left
+  claim result.needed == sealing + legs.sum()
+  claim result.fits() == (sealing + legs.sum() <= smoke_left)
+  claim 0 <= result.reachable <= legs.size
+  claim result.reachable == 0 or sealing + legs[..result.reachable].sum() <= smoke_left
+  claim result.reachable == legs.size or sealing + legs[..result.reachable + 1].sum() > smoke_left
+  claim (result.reachable == legs.size) == (result.fits() or legs.is_empty())
 
   var reachable = legs.size
-  while legs[..reachable].sum() > smoke_left { reachable -= 1 }
-  Forecast { stops: legs.size, reachable, needed: legs.sum(), smoke_left }
+  while reachable > 0 and sealing + legs[..reachable].sum() > smoke_left { reachable -= 1 }
+  Forecast { stops: legs.size, reachable, needed: sealing + legs.sum(), smoke_left }
 }
 
 // Writes a time as a stopwatch does.

@@ -5,16 +5,21 @@ test "a leg is its flights of stairs, up or down, and one look" {
 }
 
 test "a walk that takes all of the smoke fits, and a second less loses its last stop" {
-  expect forecast([10, 30, 20], 60).fits()
-  expect forecast([10, 30, 20], 59)
+  expect forecast(0, [10, 30, 20], 60).fits()
+  expect forecast(0, [10, 30, 20], 59)
     == Forecast { stops: 3, reachable: 2, needed: 60, smoke_left: 59 }
 }
 
 test "a short leg can't be reached past a long one that doesn't fit" {
-  expect forecast([50, 5], 20).reachable == 0
+  expect forecast(0, [50, 5], 20).reachable == 0
 }
 
-expect forecast([], 0).fits()
+test "sealing that outlasts the smoke never fits, and leaves even a stop that takes no time" {
+  expect forecast(21, [0, 0], 20) == Forecast { stops: 2, reachable: 0, needed: 21, smoke_left: 20 }
+  expect not forecast(21, [], 20).fits() and not forecast(21, [], 20).misses_a_stop()
+}
+
+expect forecast(0, [], 0).fits()
 expect clock_text(0) == "0:00"
 expect clock_text(605) == "10:05"
 

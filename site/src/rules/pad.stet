@@ -27,7 +27,7 @@ fn sample_house() -> House {
 
 // Its times are short, so that it can be tried from an armchair.
 pub fn sample(number: Int) -> Sheet {
-  times = Pace { warming: 30, smoke: 150, per_flight: 10, per_look: 10 }
+  times = Pace { warming: 30, smoke: 150, sealing: 30, per_flight: 10, per_look: 10 }
   Sheet(number, sample_job, times, sample_house(), [bottom_seal, top_seal, "Soot door"])
 }
 
@@ -39,7 +39,7 @@ pub fn blank(number: Int, earlier: [Sheet]) -> Sheet {
   real = earlier.filter(form => not is_sample(form))
   newest: read Sheet? = real.max_by(form => form.number)
   job = Job { sweep: newest?.job.sweep else "" }
-  Sheet(number, job, newest?.pace else Pace {}, House(), [bottom_seal, top_seal])
+  Sheet(number, job, newest?.pace else Pace { sealing: 60 }, House(), [bottom_seal, top_seal])
 }
 
 // Starts again on a flue that has been tested before, as after a repair.

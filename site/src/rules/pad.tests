@@ -30,5 +30,5 @@ test "a retest lists the same seals, with none of them ticked" {
 
 test "the sample has to be closed once its places are changed, but its times don't carry over" {
   form = sheet_at(sample_job.address, leak + [:add_place("Box room", :first)])
-  expect not can_put_away(form) and blank(2, [form]).pace == Pace {}
+  expect not can_put_away(form) and blank(2, [form]).pace == Pace { sealing: 60 }
 }

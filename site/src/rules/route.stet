@@ -86,6 +86,25 @@ pub fn smoke_left(form: Sheet, now: Moment) -> Int {
   if form.log.is_smoking(now) { (round.thins_at - now).micros().ceil_div(1_000_000) } else { 0 }
 }
 
+// Returns the seconds of sealing that are still ahead of the first stop, rounded up.
+pub fn sealing_left(form: Sheet, now: Moment) -> Int {
+  claim if form.stage is :sealing and form.log.rounds.last() is some(round) {
+    micros = form.pace.sealing * 1_000_000 - (now - round.lit_at).micros()
+    if micros <= 0 { result == 0 } else { (result - 1) * 1_000_000 < micros <= result * 1_000_000 }
+  } else {
+    result == if form.stage is :walking { 0 } else { Int(form.pace.sealing) }
+  }
+
+  match form.stage {
+    :sealing => {
+      round = form.log.rounds.last() else panic("sealing is part of a round")
+      max(0, form.pace.sealing - (now - round.lit_at).micros().floor_div(1_000_000))
+    }
+    :walking => 0
+    else => form.pace.sealing
+  }
+}
+
 // Returns the seconds that each of the `stops` takes.
 pub fn legs(form: Sheet) -> List<Int> {
   spec ahead = stops(form)
@@ -112,16 +131,29 @@ pub fn outlook(form: Sheet, now: Moment) -> Forecast {
   }
 
   claim result.stops == stops(form).size
-  claim result.needed == legs(form).sum() and result.smoke_left == smoke
-  claim result.fits() == (legs(form).sum() <= smoke)
+  claim result.needed == sealing_left(form, now) + legs(form).sum() and result.smoke_left == smoke
+  claim result.fits() == (sealing_left(form, now) + legs(form).sum() <= smoke)
 
-  // He's never told that he's on time when he couldn't even climb straight to one of his stops.
-  claim every place in stops(form) {
-    flights = (form.house.level(place.floor) - form.house.level(last_floor(form))).abs()
-    if result.fits() { form.pace.per_flight * flights + form.pace.per_look <= smoke }
+  // If he's told during sealing that he's on time, and keeps to his own times, then he ends the
+  // walk within the second that the smoke thins.
+  claim if result.fits()
+      and form.stage is :sealing
+      and form.log.is_smoking(now)
+      and form.log.rounds.last() is some(round) {
+    sets_off = max((now - round.lit_at).micros(), form.pace.sealing * 1_000_000)
+    sets_off + (legs(form).sum() - 1) * 1_000_000 < (round.thins_at - round.lit_at).micros()
   }
 
-  forecast(legs(form), if form.is_in_round() { smoke_left(form, now) } else { form.pace.smoke })
+  // He's never told that he's on time when he couldn't even seal and climb straight to a stop.
+  claim every place in stops(form) {
+    flights = (form.house.level(place.floor) - form.house.level(last_floor(form))).abs()
+    if result.fits() {
+      sealing_left(form, now) + form.pace.per_flight * flights + form.pace.per_look <= smoke
+    }
+  }
+
+  available = if form.is_in_round() { smoke_left(form, now) } else { form.pace.smoke }
+  forecast(sealing_left(form, now), legs(form), available)
 }
 
 // Returns the stops of a running round that its smoke won't last for.

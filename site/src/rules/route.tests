@@ -62,3 +62,14 @@ test "round 2 is counted from the hearth, though round 1 ended upstairs" {
 
 expect smoke_left(walking(), start + 149_999ms) == 1
 expect smoke_left(walking(), start + 150s) == 0
+
+test "the sealing that's left is rounded up, and stops at zero" {
+  var form = pad.sample(1)
+  for step in [Step.start_warming, :stop_warming, :light] {
+    expect sealing_left(form, start + 9s) == 30 and form.apply(step, start)
+  }
+
+  times = [0s, 999ms, 1s, 29_999ms, 30s, 99s]
+  expect times.map(time => sealing_left(form, start + time)) == [30, 30, 29, 1, 0, 0]
+  expect form.step_due(start + 99s) is none
+}

@@ -6,7 +6,7 @@ fn cottage() -> Sheet {
   rooms.add("Hearth", :ground)
   rooms.add("Bedroom", :first)
   rooms.add("Loft", :loft)
-  Sheet(1, Job {}, Pace { warming: 60, smoke: 100 }, rooms, ["pot", "grate"])
+  Sheet(1, Job {}, Pace { warming: 60, smoke: 100, sealing: 40 }, rooms, ["pot", "grate"])
 }
 
 fn at(seconds: Int) -> Moment { Moment.from_seconds(seconds) }
@@ -148,8 +148,15 @@ fn Model.height(self, room: Int) -> Int {
 }
 
 fn Model.seconds_needed(self) -> Int {
-  hearth = @listed.first() else return 0
-  var here = hearth, seconds = 0
+  var seconds = if @smoke_left == 0 {
+    40
+  } else if @is_walking {
+    0
+  } else {
+    max(0, @smoke_left - 60)
+  }
+
+  var here = @listed.first() else return seconds
   if @smoke_left > 0 and @trail.last() is some((room, _)) { here = room }
   for room in @ahead() {
     seconds += 15 + 20 * (@height(room) - @height(here)).abs()

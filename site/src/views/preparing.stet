@@ -2,6 +2,7 @@
 import ../desk
 import ../drafts
 import ../rules/pace { clock_text }
+import ../rules/route
 import ./paper { Part }
 import ./seal_list { SealList }
 import ./smoke_gone
@@ -46,6 +47,9 @@ pub view Sealing() {
 
   <Part title="Seal the flue">
     <SmokeTimer/>
+    <p class="hint sealing-left">
+      "That includes {clock_text(route.sealing_left(desk.form, desk.now))} more for sealing."
+    </p>
     <p class="lead">
       "Seal the bottom, and then the top once smoke shows there. Tick each as you fit it."
     </p>

@@ -32,7 +32,7 @@ pub view SmokeTimer() {
     whole={(round.thins_at - round.lit_at).seconds()}
     needed={outlook.needed}
   />
-  <p class="notice outlook" class.short={not outlook.fits()}>
+  <p class="notice outlook" class.short={outlook.misses_a_stop()}>
     if outlook.stops == 0 {
       <strong>"No stops are left on this round."</strong>
     } else if outlook.fits() {

@@ -2,3 +2,4 @@
 .stepper button { width: 2.75rem }
 .stepper input[aria-label] { font-size: 1.5rem; text-align: center }
 .refusal { padding-top: 0.3rem; color: var(--red); font-size: 0.85rem }
+.whole-row { grid-column: 1 / -1 }

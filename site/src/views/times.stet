@@ -3,7 +3,9 @@ import icons { Icon }
 
 import ../desk
 import ../drafts
-import ../rules/pace { Allowance, Pace, Setting, SmokeTime, WarmingTime, clock_text, read_time }
+import ../rules/pace {
+  Allowance, Pace, SealingTime, Setting, SmokeTime, WarmingTime, clock_text, read_time,
+}
 import ../rules/route
 import ./paper { Part }
 
@@ -12,6 +14,7 @@ fn with_setting(times: Pace, setting: Setting, seconds: Int) -> Pace? {
   match setting {
     :warming => Pace { ..times, warming: try WarmingTime.of(seconds) }
     :smoke => Pace { ..times, smoke: try SmokeTime.of(seconds) }
+    :sealing => Pace { ..times, sealing: try SealingTime.of(seconds) }
     :per_flight => Pace { ..times, per_flight: try Allowance.of(seconds) }
     :per_look => Pace { ..times, per_look: try Allowance.of(seconds) }
   }
@@ -24,6 +27,7 @@ pub view Times() {
     <div class="boxes">
       <TimeField setting={:warming} seconds={times.warming}/>
       <TimeField setting={:smoke} seconds={times.smoke}/>
+      <TimeField setting={:sealing} seconds={times.sealing}/>
       <TimeField setting={:per_flight} seconds={times.per_flight}/>
       <TimeField setting={:per_look} seconds={times.per_look}/>
     </div>
@@ -62,8 +66,11 @@ view TimeField(setting: Setting, seconds: Int) {
 
   refused = drafts.refused_texts.get(setting)
 
-  <div>
+  <div class.whole-row={setting == :sealing}>
     <span class="caption">{setting.label}</span>
+    if setting == :sealing {
+      <p class="hint">"From lighting until you're ready to walk, climbing included."</p>
+    }
     <div class="stepper">
       <button
         class="ghost icon"
@@ -92,7 +99,8 @@ view TimeField(setting: Setting, seconds: Int) {
 // Says, before anything is lit, whether the next round can be done.
 pub view Estimate() {
   outlook = route.outlook(desk.form, desk.now)
-  walk = "A walk of {outlook.stops.with_noun("stop", "stops")} takes {clock_text(outlook.needed)}"
+  stops = outlook.stops.with_noun("stop", "stops")
+  walk = "Sealing and a walk of {stops} take {clock_text(outlook.needed)}"
   smoke = clock_text(outlook.smoke_left)
 
   <p class="notice estimate" class.smoke={not outlook.fits()}>
@@ -100,10 +108,10 @@ pub view Estimate() {
       "List at least one place, and the test can begin."
     } else if outlook.fits() {
       "{walk} of your {smoke} of smoke. "
-      "That leaves {clock_text(outlook.smoke_left - outlook.needed)} for sealing."
+      "That leaves {clock_text(outlook.smoke_left - outlook.needed)} to spare."
     } else {
       "{walk}, and won't fit your {smoke} of smoke. "
-      "Expect to leave {outlook.stops - outlook.reachable} or more for another round."
+      "Expect to leave {(outlook.stops - outlook.reachable).with_noun("stop", "stops")} for another round."
     }
   </p>
 }
