@@ -51,6 +51,12 @@ button { min-height: 2.75rem; font-size: 1rem }
 button.large { min-height: 3.75rem; padding-inline: 1.5rem; font-size: 1.25rem; white-space: normal }
 dialog button.large { padding-inline: 0.9rem; font-size: 1.1rem }
 
+/* A row of large buttons under a caption, of which the chosen one is inked in. */
+.choices { display: flex; flex-wrap: wrap; gap: 0.25rem 0.5rem }
+.choices > .caption { flex-basis: 100% }
+.choices > button { flex: 1; min-width: 0; min-height: 3.5rem; padding-inline: 0.4rem; line-height: 1.1; white-space: normal }
+.choices > button[aria-pressed="true"]:enabled { border-color: var(--carbon); background: var(--carbon); color: white }
+
 .caption { color: var(--faint); font-size: 0.8rem }
 .lead { font-size: 1.15rem }
 .hint { color: var(--faint); font-size: 0.9rem }

@@ -1,7 +1,7 @@
 // Sheets in the form that earlier releases saved. They have to go on opening as they did.
 import test_tabs { BrowserTab, open_tab }
 
-import ./helpers { press, shown }
+import ./helpers { note_leak_elsewhere, press, shown }
 
 with test_tabs
 
@@ -75,4 +75,13 @@ test "a walk that was saved with only one of its seals in goes on" {
   tab = open_saved(sample_on_the_walk)
   expect shown(tab, ".called") == "Drawing room"
   expect shown(tab, ".outlook").starts_with("On time. 1:30 needed for 5 stops,")
+}
+
+test "a round that was saved during sealing can turn, and counts from its top at lighting" {
+  tab = open_saved(sample_at_sealing.replace(`"floor":"loft"`, `"floor":"third"`))
+  expect tab.attribute("Hearth up", "aria-pressed") == "true"
+  note_leak_elsewhere(tab, "Attic", "Sixth floor")
+  press(tab, "Top down")
+  expect tab.attribute("Top down", "aria-pressed") == "true"
+  expect shown(tab, ".outlook").starts_with("On time. 1:40 needed for 7 stops,")
 }

@@ -1,21 +1,11 @@
 // Leaks at places that aren't listed.
-import test_tabs { BrowserTab, css, open_tab, wait }
+import test_tabs { css, open_tab, wait }
 
-import ./helpers { answer, open_at_walk, press, shown, unseal_and_close }
+import ./helpers {
+  answer, describe_place, note_leak_elsewhere, open_at_walk, press, shown, unseal_and_close,
+}
 
 with test_tabs
-
-fn describe_place(tab: BrowserTab, name: Str, floor: Str) {
-  press(tab, "Note a leak")
-  tab.type(css("dialog select"), "Somewhere else")
-  tab.type("Name of the place", name)
-  tab.type("Floor of the place", floor)
-}
-
-fn note_leak_elsewhere(tab: BrowserTab, name: Str, floor: Str) {
-  describe_place(tab, name, floor)
-  press(tab, "Record leak")
-}
 
 test "a leak next door is noted on the walk, and the round goes on as it was" {
   set_time_limit(120s)

@@ -31,6 +31,10 @@ pub fn open_at_walk() -> BrowserTab {
   tab
 }
 
+pub fn fit_all(tab: BrowserTab) {
+  for seal in ["Fireplace opening", "Chimney pot", "Soot door"] { press(tab, "{seal} fitted") }
+}
+
 pub fn end_round_early(tab: BrowserTab) {
   for button in ["Smoke has gone", "End the round"] { press(tab, button) }
 }
@@ -58,6 +62,18 @@ pub fn answer(tab: BrowserTab, letters: Str) {
 pub fn note_leak(tab: BrowserTab, place: Str) {
   press(tab, "Note a leak")
   tab.type(css("dialog select"), place)
+  press(tab, "Record leak")
+}
+
+pub fn describe_place(tab: BrowserTab, name: Str, floor: Str) {
+  press(tab, "Note a leak")
+  tab.type(css("dialog select"), "Somewhere else")
+  tab.type("Name of the place", name)
+  tab.type("Floor of the place", floor)
+}
+
+pub fn note_leak_elsewhere(tab: BrowserTab, name: Str, floor: Str) {
+  describe_place(tab, name, floor)
   press(tab, "Record leak")
 }
 

@@ -1,6 +1,6 @@
 import test_tabs { css, open_tab, wait }
 
-import ./helpers { open_at_sealing, open_at_walk, press, shown }
+import ./helpers { fit_all, open_at_sealing, open_at_walk, press, shown }
 
 with test_tabs
 
@@ -63,7 +63,7 @@ test "sealing uses up smoke, and the warning comes as soon as the walk won't fit
 
 test "the sealing time that he doesn't use is his to spare on the walk" {
   tab = open_at_sealing()
-  for seal in ["Fireplace opening", "Chimney pot", "Soot door"] { press(tab, "{seal} fitted") }
+  fit_all(tab)
   wait(6.5s)
   tab.click("Start the walk")
   expect shown(tab, ".outlook") == "On time. 1:50 needed for 7 stops, with 0:30 to spare."

@@ -1,4 +1,4 @@
-// The places that a flue passes, in the order that the sweep walks them.
+// The places that a flue passes, in the order that the sweep walks them from the hearth.
 import json { Json }
 import unicode
 
@@ -19,6 +19,19 @@ claim every floor: Floor {
   floor == :loft or floor.level == Int(floor) - Int(Floor.ground)
 }
 
+pub table Direction | label: Str {
+  hearth_up         | "Hearth up"
+  top_down          | "Top down"
+}
+
+// Puts places that are in their listed order in the order that they're walked.
+pub fn Direction.order(self, take places: List<Place>) -> List<Place> {
+  claim result == if self == :top_down { (old places).reversed() } else { old places }
+
+  if self == :top_down { places.reverse() }
+  places
+}
+
 pub data Place { key id: Int, name: Text, floor: Floor }
 
 // Whether this is the place that the sweep means, whatever capitals and outer spaces he typed.
@@ -26,7 +39,14 @@ pub fn Place.matches(self, name: Str, floor: Floor) -> Bool {
   @floor == floor and unicode.name_key(@name) == unicode.name_key(name)
 }
 
-// The first place is the hearth, where every round begins.
+pub fn highest_floor(places: [Place]) -> Floor {
+  claim every place in places { Int(place.floor) <= Int(result) }
+  claim places.is_empty() or any place in places { place.floor == result }
+
+  places.max_by(place => Int(place.floor))?.floor else :ground
+}
+
+// The first place is the hearth.
 pub type House { pub readonly places: List<Place> = [], pub readonly next_id: Int = 0 }
   // No two places share an id, so a mark for one can never count for another.
   claim every place in @places { place.id < @next_id }

@@ -1,7 +1,7 @@
 // The rounds of smoke, what was seen in them, and the result that follows.
 import json { Json }
 
-import ./house { Place }
+import ./house { Direction, Place }
 
 pub table Finding | label: Str {
   clear           | "Clear"
@@ -32,6 +32,7 @@ pub data Round {
   thins_at: Moment,
   ended_at: Moment? = none,
   stops: List<Int>,  // These are the ids of its places, in the order that they're called.
+  direction: Direction = :hearth_up,
 }
 
 pub type Logbook { pub readonly rounds: List<Round> = [], pub readonly marks: List<Mark> = [] }
@@ -150,12 +151,21 @@ pub fn Logbook.is_answered(self, place: Int) -> Bool {
   @marks.any(mark => mark.place == place and mark.round == @rounds.size - 1)
 }
 
+// Whether a place was listed at the latest lighting. If so, it became a stop, or had a mark
+// already.
+pub fn Logbook.was_listed_at_lighting(self, place: Int) -> Bool {
+  round = @rounds.last() else return false
+  round.stops.has(place)
+    or @marks.any(mark => mark.place == place and mark.round != @rounds.size - 1)
+}
+
 pub fn Logbook.light(
   edit self,
   places: [Place],
   warmed_seconds: Int,
   smoke: Duration,
   now: Moment,
+  direction: Direction = :hearth_up,
 ) {
   claim @rounds.size == old @rounds.size + 1 and @marks == old @marks
 
@@ -165,8 +175,16 @@ pub fn Logbook.light(
     any place in places { place.id == stop }
   }
 
-  stops = @unchecked(places).map(place => place.id)
-  @rounds.push(Round { warmed_seconds, lit_at: now, thins_at: now + smoke, stops })
+  stops = direction.order(@unchecked(places)).map(place => place.id)
+  @rounds.push(Round { warmed_seconds, lit_at: now, thins_at: now + smoke, stops, direction })
+}
+
+// Turns the latest round the other way, unless it already goes in this direction.
+pub fn Logbook.turn(edit self, direction: Direction) {
+  if @rounds.is_empty() { return }
+  edit round = @rounds[@rounds.size - 1]
+  if round.direction != direction { round.stops.reverse() }
+  round.direction = direction
 }
 
 // Writes down what was seen, or returns false. A leak is always taken. The other findings need

@@ -45,9 +45,11 @@ pub fn blank(number: Int, earlier: [Sheet]) -> Sheet {
 // Starts again on a flue that has been tested before, as after a repair.
 pub fn retest(number: Int, earlier: Sheet) -> Sheet {
   claim result.house == earlier.house and result.verdict() == :incomplete
+  claim result.pace == earlier.pace and result.direction == earlier.direction
 
   job = Job { ..earlier.job, remarks: "" }
-  Sheet(number, job, earlier.pace, earlier.house, earlier.seals.map(seal => seal.name[..]))
+  seal_names = earlier.seals.map(seal => seal.name[..])
+  Sheet(number, job, earlier.pace, earlier.house, seal_names, direction: earlier.direction)
 }
 
 // Whether a new sheet may take this one's place. A test that has begun has to be closed first,

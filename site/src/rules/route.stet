@@ -1,5 +1,5 @@
 // The walk that lies ahead: what's left of this round, or else the whole of the next one.
-import ./house { Floor, Place }
+import ./house { Floor, Place, highest_floor }
 import ./logbook { Mark }
 import ./pace { Forecast, forecast }
 import ./sheet { Sheet, Step }
@@ -12,10 +12,10 @@ pub fn stops(form: Sheet) -> List<Place> {
   claim if form.stage is :sealing | :walking {
     result.map(place => place.id) == form.log.stops_left()
   } else {
-    result == form.unchecked()
+    result == form.direction.order(form.unchecked())
   }
 
-  if not form.is_in_round() { return form.unchecked() }
+  if not form.is_in_round() { return form.direction.order(form.unchecked()) }
   form.log.stops_left().filter_map(id => form.house.place(id))
 }
 
@@ -26,16 +26,31 @@ pub fn called(form: Sheet) -> Place? {
   if form.stage is :walking { stops(form).first() } else { none }
 }
 
+fn start_floor(form: Sheet) -> Floor {
+  spec counted = form.house.places.filter(
+    place => form.stage is not :sealing | :walking or form.log.was_listed_at_lighting(place.id)
+  )
+  claim if form.direction == :hearth_up and form.house.places.first() is some(hearth) {
+    result == hearth.floor
+  }
+
+  claim if form.direction == :top_down and not counted.is_empty() {
+    (any place in counted { place.floor == result })
+      and every place in counted { form.house.level(place.floor) <= form.house.level(result) }
+  }
+
+  if form.direction == :hearth_up { return form.house.hearth_floor() }
+  if not form.is_in_round() { return highest_floor(form.house.places) }
+  highest_floor(form.house.places.filter(place => form.log.was_listed_at_lighting(place.id)))
+}
+
 // The page can't see the sweep, so it takes him to be at the last stop that he marked while it was
 // being called in this round. It doesn't know about a detour, or that he's already on the stairs.
 pub fn last_floor(form: Sheet) -> Floor {
   spec marks = form.log.marks
 
-  // Every round starts at the hearth, wherever the one before it ended.
-  claim if form.house.places.first() is some(hearth)
-      and every mark in marks { not moves_him(form, mark) } {
-    result == hearth.floor
-  }
+  // Every round starts at the hearth or at the top, wherever the one before it ended.
+  claim if every mark in marks { not moves_him(form, mark) } { result == start_floor(form) }
 
   claim every at in 0..marks.size {
     if moves_him(form, marks[at])
@@ -51,7 +66,7 @@ pub fn last_floor(form: Sheet) -> Floor {
     return place.floor
   }
 
-  form.house.hearth_floor()
+  start_floor(form)
 }
 
 spec fn moves_him(form: Sheet, mark: Mark) -> Bool {

@@ -1,7 +1,7 @@
 // One smoke test, from its plan to its closing. Every change to it is a Step.
 import json { Json }
 
-import ./house { Correction, Floor, House, Place }
+import ./house { Correction, Direction, Floor, House, Place }
 import ./logbook { Finding, Logbook, Mark, Verdict, keeps_leaks }
 import ./pace { Pace }
 import ./seals { Seal, SealStep, are_named_apart, keeps_fitted }
@@ -26,6 +26,7 @@ pub type Stage =
 pub type Step =
   | set_job(Job)
   | set_pace(Pace)
+  | set_direction(Direction)
   | add_place(name: Text, floor: Floor)
   | correct_place(id: Int, correction: Correction)
   | seal(name: Text, step: SealStep)
@@ -49,6 +50,7 @@ pub type Sheet {
   pub readonly seals: List<Seal>,
   pub readonly log: Logbook,
   pub readonly stage: Stage,
+  pub readonly direction: Direction = :hearth_up,
 }
   // The customer is never left with a record of a flue that's still sealed.
   claim if @stage is :closed(_) {
@@ -58,6 +60,8 @@ pub type Sheet {
   // A round is open during sealing and the walk, and at no other stage.
   claim (@log.rounds.last() is some(round) and round.ended_at is none)
     == (@stage is :sealing | :walking)
+  // A running round goes the way that he has chosen.
+  claim if @stage is :sealing | :walking { @log.rounds.last()?.direction == @direction }
   // A place that's added later can't inherit a mark.
   claim every mark in @log.marks { mark.place < @house.next_id }
   // Every stop and every mark is at a listed place, so none is left out of the walk or the record.
@@ -71,13 +75,20 @@ pub type Sheet {
 
 pub Sheet is Json
 
-pub fn Sheet.new(number: Int, job: Job, pace: Pace, house: House, seal_names: [Str]) -> Sheet {
+pub fn Sheet.new(
+  number: Int,
+  job: Job,
+  pace: Pace,
+  house: House,
+  seal_names: [Str],
+  direction: Direction = :hearth_up,
+) -> Sheet {
   proved require every later in 0..seal_names.size {
     every earlier in 0..later { seal_names[earlier] != seal_names[later] }
   }
 
   planned = seal_names.map(name => Seal { name })
-  Sheet { number, job, pace, house, seals: planned, log: Logbook(), stage: :planning }
+  Sheet { number, job, pace, house, seals: planned, log: Logbook(), stage: :planning, direction }
 }
 
 pub fn Sheet.verdict(self) -> Verdict {
@@ -149,6 +160,7 @@ pub fn Sheet.allows(self, step: Step) -> Bool {
     :leak_elsewhere(name, _, _) => not name.is_blank()
     :take_back(_) => @stage is :walking | :review
     :set_job(_) | :set_pace(_) => not @is_closed()
+    :set_direction(_) => @is_at_rest() or @stage is :sealing
     :add_place(name, _) | :seal(name, _) => not @is_closed() and not name.is_blank()
     :correct_place(id, _) => not @is_closed() and not @log.mentions(id)
     :start_warming => @is_at_rest() and not @unchecked().is_empty()
@@ -196,6 +208,32 @@ pub fn Sheet.apply(edit self, step: Step, now: Moment) -> Bool {
   claim @pace
     == if step is :set_pace(times) and old @stage is not :closed(_) { times } else { old @pace }
   claim @number == old @number
+
+  // The direction is the last that he chose on the plan, between rounds or during sealing.
+  claim @direction
+    == if step is :set_direction(chosen) and old (@stage is :planning | :review | :sealing) {
+      chosen
+    } else {
+      old @direction
+    }
+
+  // A round's stops begin in their listed order or its reverse, and turn if he changes his mind.
+  claim if step is :light and result {
+    @log.rounds.last()?.stops == @direction.order(@unchecked()).map(place => place.id)
+  }
+
+  claim if old @stage is :sealing and (old @log.rounds).last() is some(was) {
+    @log.rounds.last() is some(round)
+      and round.stops == if @direction == old @direction { was.stops } else { was.stops.reversed() }
+  }
+
+  // Once a round's sealing is over, nothing changes its direction.
+  claim every at in 0..old @log.rounds.size {
+    was = (old @log).rounds[at]
+    if at < old @log.rounds.size - 1 or old @stage is not :sealing {
+      @log.rounds.get(at) is some(kept) and kept.direction == was.direction
+    }
+  }
 
   // A place becomes clear only by its own tick, on the walk, while the smoke timer runs.
   claim every mark in @log.marks {
@@ -386,6 +424,10 @@ pub fn Sheet.apply(edit self, step: Step, now: Moment) -> Bool {
   match step {
     :set_job(job) => @job = job
     :set_pace(times) => @pace = times
+    :set_direction(direction) => {
+      if @stage is :sealing { @log.turn(direction) }
+      @direction = direction
+    }
     :add_place(name, floor) => @house.add(name, floor)
     :correct_place(id, correction) => @house.correct(id, correction)
     :seal(name, seal_step) => seals.take_step(edit @seals, name, seal_step, now)
@@ -394,7 +436,7 @@ pub fn Sheet.apply(edit self, step: Step, now: Moment) -> Bool {
     :stand_down => @stage = if @log.rounds.is_empty() { :planning } else { :review }
     :light => {
       warmed = @seconds_warmed(now)
-      @log.light(@house.places, warmed, 1s * @pace.smoke, now)
+      @log.light(@house.places, warmed, 1s * @pace.smoke, now, direction: @direction)
       @stage = :sealing
     }
     :start_walk => @stage = :walking

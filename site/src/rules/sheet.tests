@@ -93,6 +93,7 @@ type Name = hearth | bedroom | loft | cupboard
 type Deed =
   | light
   | walk
+  | choose(Direction)
   | mark(Room, Finding)
   | leak_elsewhere(Name, Floor)
   | clear_next
@@ -117,6 +118,8 @@ type Model {
   round: List<Int> = [],
   trail: List<(Int, Finding)> = [],  // These are this round's marks at a called stop, in order.
   sealed: Set<Opening> = Set(),
+  is_top_down: Bool = false,
+  listed_at_lighting: List<Int> = [],
   smoke_left: Int = 0,
   is_walking: Bool = false,
   is_closed: Bool = false,
@@ -137,7 +140,11 @@ fn Model.verdict(self) -> Verdict {
 }
 
 fn Model.ahead(self) -> List<Int> {
-  if @smoke_left == 0 { return @missed() }
+  if not @is_on_walk() {
+    due = @missed().filter(room => @smoke_left == 0 or @listed_at_lighting.has(room))
+    return if @is_top_down { due.reversed() } else { due }
+  }
+
   @round.filter(room => not @leaking.has(room) and not @ticks.has(room))
 }
 
@@ -157,6 +164,11 @@ fn Model.seconds_needed(self) -> Int {
   }
 
   var here = @listed.first() else return seconds
+  if @is_top_down {
+    counted = if @smoke_left > 0 { @listed_at_lighting } else { @listed }
+    here = counted.max_by(room => @height(room)) else panic("a round has a room")
+  }
+
   if @smoke_left > 0 and @trail.last() is some((room, _)) { here = room }
   for room in @ahead() {
     seconds += 15 + 20 * (@height(room) - @height(here)).abs()
@@ -191,14 +203,18 @@ fn Model.act(edit self, deed: Deed) {
   if @is_closed and deed is not :mark(_, :smoke) | :leak_elsewhere(_, _) { return }
   match deed {
     :light => if @smoke_left == 0 and not @missed().is_empty() {
-      @round = @missed()
-      for room in @round { @on_record.add(room) }
+      @listed_at_lighting = @listed
+      for room in @missed() { @on_record.add(room) }
       for room, finding in @ticks { @earlier[room] = finding }
       @ticks = Map()
       @trail.clear()
       (@smoke_left, @is_walking) = (100, false)
     }
-    :walk => if @smoke_left > 0 and @sealed.size > 0 { @is_walking = true }
+    :walk => if @smoke_left > 0 and not @is_walking and @sealed.size > 0 {
+      @round = @ahead()
+      @is_walking = true
+    }
+    :choose(direction) => if not @is_on_walk() { @is_top_down = direction == :top_down }
     :mark(room, finding) => @mark(room, finding)
     :leak_elsewhere(name, floor) => {
       known = @listed.first_where(room => @names[room] == name and @floors[room] == floor)
@@ -226,6 +242,7 @@ fn steps_for(sheet: Sheet, deed: Deed, now: Moment) -> List<Step> {
   match deed {
     :light => [:start_warming, :stop_warming, :light]
     :walk => [:start_walk]
+    :choose(direction) => [:set_direction(direction)]
     :mark(room, finding) => [:mark(room, finding, "")]
     :leak_elsewhere(name, floor) => [:leak_elsewhere(name.name, floor, "")]
     :clear_next => [:mark(route.called(sheet)?.id else return [], :clear, "")]
@@ -257,11 +274,17 @@ fn expect_agreement(sheet: Sheet, model: Model, now: Moment) {
     == (model.is_closed or model.sealed.size + model.on_record.size == 0)
 }
 
-// Each list of deeds begins on a new round's walk, or few runs would get to a second one.
-test "a sheet agrees with a plain model of the brief" (plan: List<Deed>, rounds: List<List<Deed>>) {
+// Each round has deeds for its sealing and for its walk, or few runs would get to a second one.
+test "a sheet agrees with a plain model of the brief" (
+  plan: List<Deed>,
+  rounds: List<(List<Deed>, List<Deed>)>,
+) {
   var sheet = cottage(), model = Model {}, clock = 0, deeds = List<Deed>()
   if each(false, true) { deeds.extend(plan) }
-  for round in rounds { deeds += [Deed.end_round, :light, :fit(:pot), :walk] + round }
+  for (sealing, walk) in rounds {
+    deeds += [Deed.end_round, :light] + sealing + [Deed.fit(:pot), :walk] + walk
+  }
+
   for deed in deeds {
     if deed is :dawdle(seconds) { clock += seconds }
     steps = steps_for(sheet, deed, at(clock))

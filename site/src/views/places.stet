@@ -9,7 +9,9 @@ import ./paper { Part }
 
 pub view Places() {
   <Part title="Places the flue passes">
-    <p class="hint">"Begin with the hearth, and list them in the order that you'll walk them."</p>
+    <p class="hint">
+      "Begin with the hearth, and list them in the order that you'd walk them from there."
+    </p>
     if not desk.form.house.places.is_empty() {
       <Sortable
         class="places"

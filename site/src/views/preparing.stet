@@ -3,6 +3,7 @@ import ../desk
 import ../drafts
 import ../rules/pace { clock_text }
 import ../rules/route
+import ./direction_choice { DirectionChoice }
 import ./paper { Part }
 import ./seal_list { SealList }
 import ./smoke_gone
@@ -56,6 +57,7 @@ pub view Sealing() {
   </Part>
   <SealList/>
   <div class="stack">
+    <DirectionChoice/>
     <button class="primary large" disabled={not can_walk} on.click={desk.write(:start_walk)}>
       "Start the walk"
     </button>

@@ -5,6 +5,7 @@ import ../desk
 import ../drafts
 import ../rules/route
 import ../rules/sheet { Job }
+import ./direction_choice { DirectionChoice }
 import ./findings { Findings, Outcome }
 import ./job_details { JobDetails }
 import ./paper { Part }
@@ -25,6 +26,7 @@ view NextRound() {
   number = desk.form.log.rounds.size + 1
 
   <Part title="Round {number}: only what you missed">
+    <DirectionChoice/>
     <ol class="missed">
       for place in route.stops(desk.form) {
         why = if desk.form.log.has(place.id, :no_access) { "no access" } else { "not reached" }

@@ -3,6 +3,7 @@ import ../desk
 import ../drafts
 import ../rules/pad
 import ../rules/sheet { Stage }
+import ./direction_choice { DirectionChoice }
 import ./job_details { JobDetails }
 import ./paper
 import ./places { Places }
@@ -99,6 +100,7 @@ view Planning() {
   <Times/>
   <SealList/>
   <div class="stack">
+    <DirectionChoice/>
     <Estimate/>
     <drafts.Reminder/>
     <button class="primary large" disabled={not @can_start} on.click={desk.write(:start_warming)}>
