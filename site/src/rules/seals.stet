@@ -4,7 +4,13 @@ import json { Json }
 // `removed` keeps the time of fitting too. There's no way back to `planned`.
 pub type SealState = planned | fitted(at: Moment) | removed(fitted_at: Moment, at: Moment)
 
-pub data Seal { name: Text, state: SealState = :planned }
+pub data Seal {
+  name: Text,
+  state: SealState = :planned,
+  // How many rounds had been lit when it was listed. One that was saved without this was on the
+  // plan.
+  listed_after: Int = 0,
+}
 
 pub Seal is Json
 
@@ -13,6 +19,10 @@ pub type SealStep = plan | drop | fit | remove
 pub fn Seal.is_in_place(self) -> Bool { @state is :fitted(_) }
 
 pub fn Seal.was_fitted(self) -> Bool { @state is not :planned }
+
+pub fn Seal.can_be_dropped(self, rounds_lit: Int) -> Bool {
+  @state is :planned and @listed_after == rounds_lit
+}
 
 // A tick finds its seal by name, so it would never reach the second of two that shared one.
 pub fn are_named_apart(seals: [Seal]) -> Bool {
@@ -30,7 +40,7 @@ pub spec fn keeps_fitted(was: [Seal], now: [Seal]) -> Bool {
 }
 
 // Takes a step with the seal that has this name. One that makes no sense for it does nothing.
-pub fn take_step(edit seals: List<Seal>, name: Str, step: SealStep, now: Moment) {
+pub fn take_step(edit seals: List<Seal>, name: Str, step: SealStep, rounds_lit: Int, now: Moment) {
   claim keeps_fitted(old seals, seals)
 
   // Only its own tick takes a seal out.
@@ -39,12 +49,12 @@ pub fn take_step(edit seals: List<Seal>, name: Str, step: SealStep, now: Moment)
   }
 
   at = seals.find_where(seal => seal.name == name) else {
-    if step == :plan { seals.push(Seal { name }) }
+    if step == :plan { seals.push(Seal { name, listed_after: rounds_lit }) }
     return
   }
 
   match (step, seals[at].state) {
-    (:drop, :planned) => _ = seals.remove(at)
+    (:drop, _) if seals[at].can_be_dropped(rounds_lit) => _ = seals.remove(at)
     (:fit, :planned) => seals[at].state = :fitted(now)
     (:fit, :removed(fitted_at, _)) => seals[at].state = :fitted(fitted_at)
     (:remove, :fitted(fitted_at)) => seals[at].state = :removed(fitted_at, now)

@@ -1,7 +1,7 @@
 fn after(steps: [SealStep]) -> List<SealState> {
   var seals = List<Seal>()
   for second, step in steps {
-    take_step(edit seals, "Pot", step, Moment.from_seconds(second))
+    take_step(edit seals, "Pot", step, 0, Moment.from_seconds(second))
   }
 
   seals.map(seal => seal.state)

@@ -57,6 +57,7 @@ pub type Sheet {
     every seal in @seals { seal.state is not :fitted(_) }
   }
   claim are_named_apart(@seals)
+  claim every seal in @seals { seal.listed_after <= @log.rounds.size }
   // A round is open during sealing and the walk, and at no other stage.
   claim (@log.rounds.last() is some(round) and round.ended_at is none)
     == (@stage is :sealing | :walking)
@@ -161,7 +162,8 @@ pub fn Sheet.allows(self, step: Step) -> Bool {
     :take_back(_) => @stage is :walking | :review
     :set_job(_) | :set_pace(_) => not @is_closed()
     :set_direction(_) => @is_at_rest() or @stage is :sealing
-    :add_place(name, _) | :seal(name, _) => not @is_closed() and not name.is_blank()
+    :add_place(name, _) => not @is_closed() and not name.is_blank()
+    :seal(name, _) => @stage is not :walking | :closed(_) and not name.is_blank()
     :correct_place(id, _) => not @is_closed() and not @log.mentions(id)
     :start_warming => @is_at_rest() and not @unchecked().is_empty()
     :stop_warming => @stage is :warming(_)
@@ -378,15 +380,32 @@ pub fn Sheet.apply(edit self, step: Step, now: Moment) -> Bool {
     }
   }
 
-  // On an open sheet, each tick for a seal does what it says. That goes for fitting one again too.
-  claim if step is :seal(name, tick) and not name.is_blank() and old @stage is not :closed(_) {
+  // No seal changes during the walk.
+  claim if old @stage is :walking { @seals == old @seals }
+
+  // A lighting keeps every seal that's listed, for good. Only its own drop takes any other off.
+  claim every seal in old @seals {
+    is_kept = (step is :light and result) or not seal.can_be_dropped(old @log.rounds.size)
+    if is_kept or step != :seal(seal.name, :drop) {
+      any kept in @seals {
+        kept.name == seal.name and not (is_kept and kept.can_be_dropped(@log.rounds.size))
+      }
+    }
+  }
+
+  // Off the walk of an open sheet, each tick for a seal does what it says, even fitting one again.
+  claim if step is :seal(name, tick)
+      and not name.is_blank()
+      and old (@stage is not :walking | :closed(_)) {
     was_listed = any seal in old @seals { seal.name == name }
     is_in_place = any seal in @seals { seal.name == name and seal.state is :fitted(_) }
     match tick {
       :plan => any seal in @seals { seal.name == name }
       :fit => is_in_place == was_listed
       :remove => not is_in_place
-      :drop => every seal in @seals { seal.name != name or seal.state is not :planned }
+      :drop => every seal in @seals {
+        seal.name != name or not seal.can_be_dropped(@log.rounds.size)
+      }
     }
   }
 
@@ -430,7 +449,7 @@ pub fn Sheet.apply(edit self, step: Step, now: Moment) -> Bool {
     }
     :add_place(name, floor) => @house.add(name, floor)
     :correct_place(id, correction) => @house.correct(id, correction)
-    :seal(name, seal_step) => seals.take_step(edit @seals, name, seal_step, now)
+    :seal(name, seal_step) => seals.take_step(edit @seals, name, seal_step, @log.rounds.size, now)
     :start_warming => @stage = :warming(now)
     :stop_warming => @stage = :lighting(@seconds_warmed(now))
     :stand_down => @stage = if @log.rounds.is_empty() { :planning } else { :review }

@@ -230,8 +230,8 @@ fn Model.act(edit self, deed: Deed) {
     :end_round => @smoke_left = 0
     :add_place(floor) => _ = @add(:cupboard, floor)
     :remove_place(room) => if not @on_record.has(room) { @listed.retain(other => other != room) }
-    :fit(opening) => @sealed.add(opening)
-    :unseal(opening) => @sealed.swap_remove(opening)
+    :fit(opening) => if not @is_on_walk() { @sealed.add(opening) }
+    :unseal(opening) => if not @is_on_walk() { @sealed.swap_remove(opening) }
     :dawdle(seconds) => @smoke_left = max(0, @smoke_left - seconds)
     :close => @is_closed = @smoke_left == 0 and @sealed.size == 0
   }

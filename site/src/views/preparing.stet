@@ -30,6 +30,9 @@ pub view Lighting() {
       "Have your seals to hand, and light the pellets in the hearth. "
       "Your {clock_text(desk.form.pace.smoke)} of smoke starts when you press, and can't be paused."
     </p>
+    if desk.form.has_seal_in_place() {
+      <p class="notice smoke">"The flue is still sealed. Open it before you light the smoke."</p>
+    }
     // A time can stand refused here if another tab began the warming.
     <button
       class="primary large"
@@ -41,6 +44,7 @@ pub view Lighting() {
     <drafts.RefusedTimes/>
     <button class="ghost" on.click={desk.write(:stand_down)}>"Go back"</button>
   </Part>
+  if desk.form.seals.any(seal => seal.was_fitted()) { <SealList/> }
 }
 
 pub view Sealing() {

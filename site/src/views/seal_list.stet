@@ -1,4 +1,5 @@
 import icons { Icon }
+import widgets/toasts
 
 import ../desk
 import ../drafts
@@ -14,8 +15,18 @@ pub view SealList() {
   </Part>
 }
 
+// A tab that has been asleep may still show this list once another has started the walk.
+fn write(name: Str, step: SealStep) -> ignorable Bool {
+  is_taken = desk.write(:seal(name, step))
+  if not is_taken and desk.form.stage is :walking {
+    toasts.show("That wasn't written down, as seals can't be changed during the walk.", kind: :error)
+  }
+
+  is_taken
+}
+
 view SealRow(seal: Seal) {
-  fn tick(step: SealStep) { desk.write(:seal(seal.name, step)) }
+  fn tick(step: SealStep) { write(seal.name, step) }
 
   <li class.in-place={seal.is_in_place()}>
     <span class="typed">{seal.name}</span>
@@ -40,7 +51,7 @@ view SealRow(seal: Seal) {
         />
         <span class="caption">"Removed"</span>
       </label>
-    } else {
+    } else if seal.can_be_dropped(desk.form.log.rounds.size) {
       <button class="ghost icon" aria-label="Drop {seal.name}" on.click={tick(:drop)}>
         <Icon name={icons.x}/>
       </button>
@@ -51,7 +62,7 @@ view SealRow(seal: Seal) {
 view NewSeal() {
   live is_listed = desk.form.seals.any(seal => seal.name == drafts.seal.trim())
 
-  <form on.submit={if desk.write(:seal(drafts.seal.trim(), :plan)) { drafts.set_seal("") }}>
+  <form on.submit={if write(drafts.seal.trim(), :plan) { drafts.set_seal("") }}>
     <input
       aria-label="New seal"
       placeholder="Another opening"
