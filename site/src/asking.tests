@@ -2,7 +2,7 @@
 import test_tabs { open_tab, wait }
 
 import ./helpers {
-  answer, fall_behind, note_leak, open_at_sealing, open_at_walk, press, shown, walk_again,
+  answer, fall_behind, fit_all, note_leak, open_at_sealing, open_at_walk, press, shown, walk_again,
 }
 
 with test_tabs
@@ -90,7 +90,9 @@ test "Smoke has gone asks during sealing too, unless no stops are left" {
   tab = open_at_sealing()
   press(tab, "Smoke has gone")
   expect tab.is_visible("That leaves 7 stops for another round. The timer is still running.")
-  for button in ["Cancel", "Soot door fitted", "Start the walk"] { press(tab, button) }
+  press(tab, "Cancel")
+  fit_all(tab)
+  press(tab, "Start the walk")
   answer(tab, "cccccnc")
   for button in ["Finish the round", "Start round 2", "It's warm enough", "Smoke is lit"] {
     press(tab, button)

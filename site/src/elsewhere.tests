@@ -31,7 +31,7 @@ test "an unlisted leak is taken and kept at every stage, from an empty sheet to 
     ["Add place", "Start warming"][..],
     ["It's warm enough"][..],
     ["Smoke is lit"][..],
-    ["Chimney pot fitted", "Start the walk"][..],
+    ["Fireplace opening left open: Not needed", "Chimney pot fitted", "Start the walk"][..],
     ["Clear", "Finish the round"][..],
     ["Chimney pot removed", "Close the sheet", "Close it"][..],
   ] {

@@ -21,10 +21,10 @@ pub fn open_at_sealing() -> BrowserTab {
   tab
 }
 
-// Goes on to fit two seals and start the walk, four seconds into the smoke.
+// Drops the soot door, fits the other two seals and starts the walk, four seconds into the smoke.
 pub fn open_at_walk() -> BrowserTab {
-  tab = open_at_sealing()
-  for button in ["Fireplace opening fitted", "Chimney pot fitted", "Start the walk"] {
+  tab = open_tab("/")
+  for button in ["Drop Soot door", "Start warming", "It's warm enough", "Smoke is lit", "Fireplace opening fitted", "Chimney pot fitted", "Start the walk"] {
     press(tab, button)
   }
 
@@ -106,7 +106,7 @@ pub fn open_at_walk_of(places: [(Str, Str)]) -> BrowserTab {
   }
 
   for button in [
-    "Start warming", "It's warm enough", "Smoke is lit", "Chimney pot fitted", "Start the walk",
+    "Start warming", "It's warm enough", "Smoke is lit", "Fireplace opening fitted", "Chimney pot fitted", "Start the walk",
   ] {
     press(tab, button)
   }

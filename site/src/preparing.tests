@@ -77,6 +77,7 @@ test "the walk waits for a seal, which can't be unticked or dropped" {
   tab.type("New seal", "Air brick")
   press(tab, "Add seal")
   expect tab.is_visible("Drop Air brick")
+  fit_all(tab)
   press(tab, "Air brick fitted")
   expect tab.is_enabled("Start the walk")
   expect tab.is_disabled("Air brick fitted") and not tab.is_visible("Drop Air brick")
@@ -104,7 +105,7 @@ test "a seal that came out for round 2's warming is ticked as fitted when it goe
   }
 
   expect not tab.is_checked("Chimney pot fitted")
-  for button in ["Chimney pot fitted", "Start the walk", "Smoke has gone", "End the round"] {
+  for button in ["Fireplace opening left open: Not needed", "Chimney pot fitted", "Start the walk", "Smoke has gone", "End the round"] {
     press(tab, button)
   }
 

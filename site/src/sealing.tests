@@ -1,5 +1,5 @@
 // Accounting for every opening.
-import test_tabs { BrowserTab, open_tab }
+import test_tabs { BrowserTab, css, open_tab, wait }
 
 import ./helpers {
   end_round_early, fall_behind, fit_all, open_at_sealing, open_at_walk, press, shown,
@@ -53,4 +53,51 @@ test "the Light screen warns of seals that are still in, until they're ticked ou
   }
 
   expect not tab.is_visible(warning)
+}
+
+fn expect_held_for(tab: BrowserTab, names: Str) {
+  expect tab.is_disabled("Start the walk")
+  expect shown(tab, ".held") == "The walk is waiting for these to be fitted or left open: {names}."
+}
+
+test "the walk waits until every opening is accounted for, and one is sealed" {
+  set_time_limit(120s)
+  tab = open_at_sealing()
+  for button in [
+    "Fireplace opening left open: Not needed", "Fireplace opening left open: Wouldn't seal",
+    "Chimney pot left open: No safe access", "Soot door left open: Not needed",
+  ] { press(tab, button) }
+  expect shown(tab, "li [aria-pressed=true]") == "Wouldn't seal | No safe access | Not needed"
+  expect tab.is_disabled("Start the walk")
+  expect shown(tab, ".held") == "The walk needs at least one seal in place."
+  press(tab, "Chimney pot fitted")
+  expect shown(tab, "li [aria-pressed=true]") == "Wouldn't seal | Not needed"
+  expect tab.is_enabled("Start the walk")
+  add_seal(tab, "Air brick")
+  expect_held_for(tab, "Air brick")
+  press(tab, "Drop Air brick")
+  expect tab.is_enabled("Start the walk") and shown(tab, ".held") == ""
+  wait(3m)
+  expect tab.is_disabled("Close the sheet") and tab.count(css("li .choices")) == 0
+  for button in ["Chimney pot removed", "Close the sheet", "Close it"] { press(tab, button) }
+  press(tab, "See the customer's copy")
+}
+
+test "a tab that hasn't heard of a new seal can't start the walk without it" {
+  set_time_limit(120s)
+  tab = open_at_sealing()
+  fit_all(tab)
+  ready = tab.stored(:unsent, "sheet")
+  add_seal(open_tab("/"), "Air brick")
+  fall_behind(tab, ready)
+  press(tab, "Start the walk")
+  expect_held_for(tab, "Air brick")
+}
+
+test "on a small phone, each reason and direction is a large press" {
+  tab = open_at_sealing()
+  tab.resize(320, 568)
+  boxes = tab.bounding_boxes(css(".choices button"))
+  expect boxes.size == 11 and boxes.all(box => box.height >= 56.0 and box.width >= 80.0)
+  expect not tab.overflows_horizontally(css("html"))
 }

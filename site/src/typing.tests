@@ -1,6 +1,6 @@
 import test_tabs { css, open_tab, wait }
 
-import ./helpers { open_at_sealing, open_at_walk, press, shown }
+import ./helpers { fit_all, open_at_sealing, open_at_walk, press, shown }
 
 with test_tabs
 
@@ -50,10 +50,11 @@ test "a seal's name outlasts the smoke without holding up the walk, but not its 
   set_time_limit(120s)
   tab = open_at_sealing()
   tab.type("New seal", "Air brick")
-  for button in ["Soot door fitted", "Start the walk"] { press(tab, button) }
+  fit_all(tab)
+  press(tab, "Start the walk")
   wait(3m)
   expect tab.value("New seal") == "Air brick"
-  for button in ["Soot door removed", "File", "Start a blank sheet", "Throw it away"] {
+  for button in ["Fireplace opening removed", "Chimney pot removed", "Soot door removed", "File", "Start a blank sheet", "Throw it away"] {
     press(tab, button)
   }
 

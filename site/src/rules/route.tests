@@ -5,8 +5,9 @@ const start = Moment.epoch()
 
 fn walking() -> Sheet {
   var form = pad.sample(1)
-  for step in [Step.start_warming, :stop_warming, :light, :seal("Soot door", :fit), :start_walk] {
-    _ = form.apply(step, start)
+  fittings = form.seals.map(seal => Step.seal(seal.name, :fit))
+  for step in [Step.start_warming, :stop_warming, :light] + fittings + [Step.start_walk] {
+    expect form.apply(step, start)
   }
 
   form

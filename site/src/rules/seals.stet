@@ -4,24 +4,40 @@ import json { Json }
 // `removed` keeps the time of fitting too. There's no way back to `planned`.
 pub type SealState = planned | fitted(at: Moment) | removed(fitted_at: Moment, at: Moment)
 
+pub table Reason | label: Str {
+  no_safe_access | "No safe access"
+  would_not_seal | "Wouldn't seal"
+  not_needed     | "Not needed"
+}
+
+// The first round's number is 1.
+pub data LeftOpen { round_number: Int, reason: Reason }
+
 pub data Seal {
   name: Text,
   state: SealState = :planned,
   // How many rounds had been lit when it was listed. One that was saved without this was on the
   // plan.
   listed_after: Int = 0,
+  left_open: LeftOpen? = none,  // This is the latest time, unless it has been fitted since.
 }
 
 pub Seal is Json
 
-pub type SealStep = plan | drop | fit | remove
+pub type SealStep = plan | drop | fit | remove | leave_open(Reason)
 
 pub fn Seal.is_in_place(self) -> Bool { @state is :fitted(_) }
 
 pub fn Seal.was_fitted(self) -> Bool { @state is not :planned }
 
 pub fn Seal.can_be_dropped(self, rounds_lit: Int) -> Bool {
-  @state is :planned and @listed_after == rounds_lit
+  @state is :planned and @listed_after == rounds_lit and @left_open is none
+}
+
+// Returns none unless it's left open for the latest round.
+pub fn Seal.why_open(self, rounds_lit: Int) -> Reason? {
+  left = try @left_open
+  if left.round_number == rounds_lit { left.reason } else { none }
 }
 
 // A tick finds its seal by name, so it would never reach the second of two that shared one.
@@ -53,11 +69,16 @@ pub fn take_step(edit seals: List<Seal>, name: Str, step: SealStep, rounds_lit: 
     return
   }
 
+  if step == :fit { seals[at].left_open = none }
   match (step, seals[at].state) {
     (:drop, _) if seals[at].can_be_dropped(rounds_lit) => _ = seals.remove(at)
     (:fit, :planned) => seals[at].state = :fitted(now)
     (:fit, :removed(fitted_at, _)) => seals[at].state = :fitted(fitted_at)
     (:remove, :fitted(fitted_at)) => seals[at].state = :removed(fitted_at, now)
+    (:leave_open(reason), :planned | :removed(_, _)) => seals[at].left_open = LeftOpen {
+      round_number: rounds_lit,
+      reason,
+    }
     else => {}
   }
 }

@@ -58,6 +58,12 @@ pub type Sheet {
   }
   claim are_named_apart(@seals)
   claim every seal in @seals { seal.listed_after <= @log.rounds.size }
+  // No seal is both in place and left open, or left open for a round that's still to come.
+  claim every seal in @seals {
+    if seal.left_open is some(left) {
+      seal.state is not :fitted(_) and left.round_number <= @log.rounds.size
+    }
+  }
   // A round is open during sealing and the walk, and at no other stage.
   claim (@log.rounds.last() is some(round) and round.ended_at is none)
     == (@stage is :sealing | :walking)
@@ -132,6 +138,11 @@ pub fn Sheet.is_at_rest(self) -> Bool { @stage is :planning | :review }
 
 pub fn Sheet.has_seal_in_place(self) -> Bool { @seals.any(seal => seal.is_in_place()) }
 
+// Returns the seals that are neither in place nor left open for the latest round.
+pub fn Sheet.seals_awaited(self) -> List<Seal> {
+  @seals.filter(seal => not seal.is_in_place() and seal.why_open(@log.rounds.size) is none)
+}
+
 fn Sheet.is_calling(self, place: Int) -> Bool {
   @stage is :walking and @log.stops_left().first() == place
 }
@@ -163,13 +174,14 @@ pub fn Sheet.allows(self, step: Step) -> Bool {
     :set_job(_) | :set_pace(_) => not @is_closed()
     :set_direction(_) => @is_at_rest() or @stage is :sealing
     :add_place(name, _) => not @is_closed() and not name.is_blank()
+    :seal(_, :leave_open(_)) => @stage is :sealing
     :seal(name, _) => @stage is not :walking | :closed(_) and not name.is_blank()
     :correct_place(id, _) => not @is_closed() and not @log.mentions(id)
     :start_warming => @is_at_rest() and not @unchecked().is_empty()
     :stop_warming => @stage is :warming(_)
     :stand_down => @stage is :warming(_) | :lighting(_)
     :light => @stage is :lighting(_)
-    :start_walk => @stage is :sealing and @has_seal_in_place()
+    :start_walk => @stage is :sealing and @has_seal_in_place() and @seals_awaited().is_empty()
     :end_round => @is_in_round()
     :close => @is_at_rest() and not @has_seal_in_place()
   }
@@ -178,6 +190,10 @@ pub fn Sheet.allows(self, step: Step) -> Bool {
 // The order of the stages. A step that's out of turn leaves the sheet at the stage that it was at.
 spec fn is_next_stage(was: Sheet, step: Step, now: Moment, next: Stage) -> Bool {
   is_sealed = any seal in was.seals { seal.state is :fitted(_) }
+  is_accounted_for = every seal in was.seals {
+    seal.state is :fitted(_) or seal.left_open?.round_number == was.log.rounds.size
+  }
+
   has_missed = any place in was.house.places { not was.log.is_checked(place.id) }
   match (was.stage, step) {
     (:planning | :review, :start_warming) if has_missed => next == :warming(now)
@@ -188,7 +204,7 @@ spec fn is_next_stage(was: Sheet, step: Step, now: Moment, next: Stage) -> Bool 
       next is :review
     }
     (:lighting(_), :light) => next is :sealing
-    (:sealing, :start_walk) if is_sealed => next is :walking
+    (:sealing, :start_walk) if is_sealed and is_accounted_for => next is :walking
     (:sealing | :walking, :end_round) => next is :review
     (:planning | :review, :close) if not is_sealed => next == :closed(now)
     else => next == was.stage
@@ -406,6 +422,23 @@ pub fn Sheet.apply(edit self, step: Step, now: Moment) -> Bool {
       :drop => every seal in @seals {
         seal.name != name or not seal.can_be_dropped(@log.rounds.size)
       }
+      :leave_open(reason) => every seal in old @seals {
+        if seal.name == name and seal.state is not :fitted(_) and old @stage is :sealing {
+          any kept in @seals {
+            kept.name == name and kept.why_open(@log.rounds.size) == reason
+          }
+        }
+      }
+    }
+  }
+
+  // A seal is left open only by its own step during sealing, and a new round begins with none.
+  claim every seal in @seals {
+    if seal.why_open(@log.rounds.size) is some(reason) {
+      not seal.can_be_dropped(@log.rounds.size)
+        and @log.rounds.size == old @log.rounds.size
+        and ((old @seals).has(seal)
+          or (step == :seal(seal.name, :leave_open(reason)) and old @stage is :sealing))
     }
   }
 

@@ -1,5 +1,6 @@
 import ./pad
 import ./route
+import ./seals { Reason }
 
 fn cottage() -> Sheet {
   var rooms = House()
@@ -11,10 +12,17 @@ fn cottage() -> Sheet {
 
 fn at(seconds: Int) -> Moment { Moment.from_seconds(seconds) }
 
-// The smoke runs from second 0 to second 100, and the pot is sealed.
+// The smoke runs from second 0 to second 100, and only the pot is sealed.
 fn walking() -> Sheet {
   var sheet = cottage()
-  for step in [Step.start_warming, :stop_warming, :light, :seal("pot", :fit), :start_walk] {
+  for step in [
+    Step.start_warming,
+    :stop_warming,
+    :light,
+    :seal("pot", :fit),
+    :seal("grate", :leave_open(:not_needed)),
+    :start_walk,
+  ] {
     expect sheet.apply(step, at(0))
   }
 
@@ -32,6 +40,8 @@ test "the stages come in order, and the timers end their own" {
   expect not sheet.apply(:mark(0, :clear, ""), at(51))
   expect not sheet.apply(:start_walk, at(51))
   expect sheet.apply(:seal("pot", :fit), at(52))
+  expect not sheet.apply(:start_walk, at(52))
+  expect sheet.apply(:seal("grate", :fit), at(52))
   expect sheet.apply(:start_walk, at(53))
   expect sheet.step_due(at(149)) is none and sheet.step_due(at(150)) == :end_round
 }
@@ -86,7 +96,7 @@ test "a leak elsewhere needs a name" {
 // The rest of this file is a plain model of the brief. It shares no code with the rules.
 
 type Room = Int where 0 <= it <= 4  // Rooms 3 and 4 are there only once they've been added.
-type Opening = pot | grate
+type Opening = pot | grate | vent   // The vent is there only once it's been added.
 type Name = hearth | bedroom | loft | cupboard
 
 // What a sweep might do. `light` goes through warming too, so that random runs get to a walk.
@@ -104,6 +114,9 @@ type Deed =
   | remove_place(Room)
   | fit(Opening)
   | unseal(Opening)
+  | leave_open(Opening, Reason)
+  | add_seal(Opening)
+  | drop_seal(Opening)
   | dawdle(u8)
   | close
 
@@ -117,7 +130,10 @@ type Model {
   ticks: Map<Int, Finding> = Map(),
   round: List<Int> = [],
   trail: List<(Int, Finding)> = [],  // These are this round's marks at a called stop, in order.
+  openings: List<Opening> = [:pot, :grate],
+  undroppable: Set<Opening> = Set(),
   sealed: Set<Opening> = Set(),
+  left_open: Map<Opening, Reason> = Map(),
   is_top_down: Bool = false,
   listed_at_lighting: List<Int> = [],
   smoke_left: Int = 0,
@@ -180,6 +196,10 @@ fn Model.seconds_needed(self) -> Int {
 
 fn Model.is_on_walk(self) -> Bool { @smoke_left > 0 and @is_walking }
 
+fn Model.awaited(self) -> List<Opening> {
+  @openings.filter(it => not @sealed.has(it) and not @left_open.has(it))
+}
+
 fn Model.mark(edit self, room: Int, finding: Finding) {
   if @is_on_walk() and @ahead().first() == room { @trail.push((room, finding)) }
   if finding == :smoke and @listed.has(room) {
@@ -206,11 +226,13 @@ fn Model.act(edit self, deed: Deed) {
       @listed_at_lighting = @listed
       for room in @missed() { @on_record.add(room) }
       for room, finding in @ticks { @earlier[room] = finding }
+      for opening in @openings { @undroppable.add(opening) }
+      @left_open = Map()
       @ticks = Map()
       @trail.clear()
       (@smoke_left, @is_walking) = (100, false)
     }
-    :walk => if @smoke_left > 0 and not @is_walking and @sealed.size > 0 {
+    :walk => if @smoke_left > 0 and not @is_walking and @sealed.size > 0 and @awaited().is_empty() {
       @round = @ahead()
       @is_walking = true
     }
@@ -230,8 +252,23 @@ fn Model.act(edit self, deed: Deed) {
     :end_round => @smoke_left = 0
     :add_place(floor) => _ = @add(:cupboard, floor)
     :remove_place(room) => if not @on_record.has(room) { @listed.retain(other => other != room) }
-    :fit(opening) => if not @is_on_walk() { @sealed.add(opening) }
+    :fit(opening) => if not @is_on_walk() and @openings.has(opening) {
+      @sealed.add(opening)
+      @undroppable.add(opening)
+      _ = @left_open.swap_remove(opening)
+    }
     :unseal(opening) => if not @is_on_walk() { @sealed.swap_remove(opening) }
+    :leave_open(opening, reason) => if @smoke_left > 0 and not @is_walking {
+      if @sealed.has(opening) or not @openings.has(opening) { return }
+      @left_open[opening] = reason
+      @undroppable.add(opening)
+    }
+    :add_seal(opening) => if not @is_on_walk() and not @openings.has(opening) {
+      @openings.push(opening)
+    }
+    :drop_seal(opening) => if not @is_on_walk() and not @undroppable.has(opening) {
+      @openings.retain(it => it != opening)
+    }
     :dawdle(seconds) => @smoke_left = max(0, @smoke_left - seconds)
     :close => @is_closed = @smoke_left == 0 and @sealed.size == 0
   }
@@ -253,6 +290,9 @@ fn steps_for(sheet: Sheet, deed: Deed, now: Moment) -> List<Step> {
     :remove_place(room) => [:correct_place(room, :remove)]
     :fit(opening) => [:seal(opening.name, :fit)]
     :unseal(opening) => [:seal(opening.name, :remove)]
+    :leave_open(opening, reason) => [:seal(opening.name, :leave_open(reason))]
+    :add_seal(opening) => [:seal(opening.name, :plan)]
+    :drop_seal(opening) => [:seal(opening.name, :drop)]
     :dawdle(_) => [sheet.step_due(now) else return []]
     :close => [:close]
   }
@@ -266,7 +306,10 @@ fn expect_agreement(sheet: Sheet, model: Model, now: Moment) {
     expect sheet.log.standing(room)?.finding == model.finding(room)
   }
 
-  expect sheet.seals.map(seal => seal.is_in_place()) == Opening.all.map(it => model.sealed.has(it))
+  expect sheet.seals.map(seal => seal.name[..]) == model.openings.map(it => it.name)
+  expect sheet.seals.map(seal => seal.is_in_place())
+    == model.openings.map(it => model.sealed.has(it))
+  expect sheet.seals_awaited().map(seal => seal.name) == model.awaited().map(it => "{it.name}")
   expect route.stops(sheet).map(place => place.id) == model.ahead()
   expect route.smoke_left(sheet, now) == model.smoke_left
   expect route.outlook(sheet, now).needed == model.seconds_needed()
@@ -277,12 +320,13 @@ fn expect_agreement(sheet: Sheet, model: Model, now: Moment) {
 // Each round has deeds for its sealing and for its walk, or few runs would get to a second one.
 test "a sheet agrees with a plain model of the brief" (
   plan: List<Deed>,
-  rounds: List<(List<Deed>, List<Deed>)>,
+  rounds: List<(List<Deed>, Reason, List<Deed>)>,
 ) {
   var sheet = cottage(), model = Model {}, clock = 0, deeds = List<Deed>()
   if each(false, true) { deeds.extend(plan) }
-  for (sealing, walk) in rounds {
-    deeds += [Deed.end_round, :light] + sealing + [Deed.fit(:pot), :walk] + walk
+  for (sealing, reason, walk) in rounds {
+    deeds += [Deed.end_round, :light] + sealing
+    deeds += [Deed.fit(:pot), :leave_open(:grate, reason), :leave_open(:vent, reason), :walk] + walk
   }
 
   for deed in deeds {

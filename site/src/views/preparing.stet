@@ -49,6 +49,7 @@ pub view Lighting() {
 
 pub view Sealing() {
   can_walk = desk.form.allows(:start_walk)
+  awaited = desk.form.seals_awaited().map(seal => seal.name)
 
   <Part title="Seal the flue">
     <SmokeTimer/>
@@ -56,7 +57,8 @@ pub view Sealing() {
       "That includes {clock_text(route.sealing_left(desk.form, desk.now))} more for sealing."
     </p>
     <p class="lead">
-      "Seal the bottom, and then the top once smoke shows there. Tick each as you fit it."
+      "Seal the bottom, and then the top once smoke shows there. "
+      "Tick each as you fit it, or say why it's left open."
     </p>
   </Part>
   <SealList/>
@@ -65,8 +67,11 @@ pub view Sealing() {
     <button class="primary large" disabled={not can_walk} on.click={desk.write(:start_walk)}>
       "Start the walk"
     </button>
-    if not can_walk {
-      <p class="hint">"The walk needs at least one seal in place."</p>
+    if not awaited.is_empty() {
+      <p class="notice held">"The walk is waiting for these to be fitted or left open: {awaited.join(", ")}."</p>
+    }
+    if not desk.form.has_seal_in_place() {
+      <p class="hint held">"The walk needs at least one seal in place."</p>
     }
     <button class="ghost" on.click={smoke_gone.ask()}>"Smoke has gone"</button>
   </div>

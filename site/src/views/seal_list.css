@@ -1,6 +1,7 @@
 ul { margin: -0.5rem 0 0; padding: 0; list-style: none; outline: 0 }
 li { display: grid; grid-template-columns: minmax(0, 1fr) auto 6.6rem; align-items: center; gap: 0.75rem; margin: 0; padding-left: 0.25rem; border-bottom: 1px solid var(--rule) }
 li.in-place { background: color-mix(in srgb, var(--highlighter) 45%, transparent) }
+.choices { grid-column: 1 / -1; margin: -1rem 0 0.6rem }
 li button { justify-self: end }
 label { display: flex; align-items: center; gap: 0.4rem; min-height: 3.25rem; opacity: 1; cursor: pointer }
 

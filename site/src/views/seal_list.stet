@@ -3,7 +3,7 @@ import widgets/toasts
 
 import ../desk
 import ../drafts
-import ../rules/seals { Seal, SealStep }
+import ../rules/seals { Reason, Seal, SealStep }
 import ./paper { Part }
 
 pub view SealList() {
@@ -55,6 +55,14 @@ view SealRow(seal: Seal) {
       <button class="ghost icon" aria-label="Drop {seal.name}" on.click={tick(:drop)}>
         <Icon name={icons.x}/>
       </button>
+    }
+    if desk.form.stage is :sealing and not seal.is_in_place() {
+      <div class="choices">
+        <span class="caption">"Or left open"</span>
+        for reason in Reason.all {
+          <button aria-label="{seal.name} left open: {reason.label}" aria-pressed={seal.why_open(desk.form.log.rounds.size) == reason} on.click={tick(:leave_open(reason))}>{reason.label}</button>
+        }
+      </div>
     }
   </li>
 }
