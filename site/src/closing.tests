@@ -91,7 +91,13 @@ test "a seal that goes back in for round 2 has to come out again" {
   }
 
   expect tab.is_disabled("Start the walk")
-  for button in ["Fireplace opening left open: Not needed", "Chimney pot removed", "Start the walk", "Smoke has gone", "End the round"] {
+  for button in [
+    "Fireplace opening left open: Not needed",
+    "Chimney pot removed",
+    "Start the walk",
+    "Smoke has gone",
+    "End the round",
+  ] {
     press(tab, button)
   }
 

@@ -45,6 +45,8 @@ test "Top down calls the stops in reverse, and the next round can go either way"
   expect shown(tab, ".missed .typed") == "Main bedroom | Nursery"
   expect shown(tab, ".estimate").contains("take 1:20 of")
   press(tab, "Record")
+  expect shown(tab, ".walked")
+    == "Top down. Seals in place: Fireplace opening, Chimney pot, Soot door."
   expect tab.texts(css("tbody tr:has(.entry)"))[0].starts_with("Parlour hearth")
 }
 

@@ -1,7 +1,7 @@
 // Sheets in the form that earlier releases saved. They have to go on opening as they did.
 import test_tabs { BrowserTab, open_tab }
 
-import ./helpers { note_leak_elsewhere, press, shown }
+import ./helpers { answer, note_leak_elsewhere, press, shown }
 
 with test_tabs
 
@@ -36,6 +36,7 @@ test "a sheet that an earlier release filed has the same record" {
   expect shown(tab, ".stamp, .leak")
     == "Failed | Leak: Bedroom (Skirting). Noted Mar 1, 2027, 8:59 AM."
   expect shown(tab, ".reason").ends_with("Not checked while there was smoke to see: Loft.")
+  expect shown(tab, ".walked") == "Hearth up. Its seals weren't recorded."
 }
 
 // The sample, as the release before Left open saved it, ten seconds into its smoke.
@@ -71,17 +72,39 @@ fn open_saved(saved: Str) -> BrowserTab {
   tab
 }
 
-test "a walk that was saved with only one of its seals in goes on" {
+test "a walk that was saved with only one of its seals in goes on, but the next one is held" {
+  set_time_limit(120s)
   tab = open_saved(sample_on_the_walk)
   expect shown(tab, ".called") == "Drawing room"
   expect shown(tab, ".outlook").starts_with("On time. 1:30 needed for 5 stops,")
+  answer(tab, "ccccn")
+  for button in ["Finish the round", "Record"] { press(tab, button) }
+  expect shown(tab, ".walked") == "Hearth up. Its seals weren't recorded."
+  expect shown(tab, ".reason") == "Not checked while there was smoke to see: Stack in the loft."
+  press(tab, "Sheet")
+  expect shown(tab, ".estimate").contains("take 0:50 of") and not tab.is_visible("Drop Soot door")
+  for button in ["Start round 2", "It's warm enough", "Smoke is lit"] { press(tab, button) }
+  expect tab.is_disabled("Start the walk")
+    and shown(tab, ".held").ends_with(": Chimney pot, Soot door.")
 }
 
 test "a round that was saved during sealing can turn, and counts from its top at lighting" {
+  set_time_limit(120s)
   tab = open_saved(sample_at_sealing.replace(`"floor":"loft"`, `"floor":"third"`))
   expect tab.attribute("Hearth up", "aria-pressed") == "true"
   note_leak_elsewhere(tab, "Attic", "Sixth floor")
   press(tab, "Top down")
   expect tab.attribute("Top down", "aria-pressed") == "true"
   expect shown(tab, ".outlook").starts_with("On time. 1:40 needed for 7 stops,")
+  for button in [
+    "Chimney pot fitted",
+    "Soot door left open: Wouldn't seal",
+    "Start the walk",
+    "Record",
+  ] {
+    press(tab, button)
+  }
+
+  expect shown(tab, ".walked")
+    == "Top down. Seals in place: Fireplace opening, Chimney pot. Left open: Soot door (Wouldn't seal)."
 }

@@ -111,7 +111,12 @@ test "a tab that slept through a change of sheet doesn't tick a room on the new 
   press(tab, "Start a blank sheet")
   tab.type("New place", "Stove")
   for button in [
-    "Add place", "Start warming", "It's warm enough", "Smoke is lit", "Fireplace opening fitted", "Chimney pot fitted",
+    "Add place",
+    "Start warming",
+    "It's warm enough",
+    "Smoke is lit",
+    "Fireplace opening fitted",
+    "Chimney pot fitted",
     "Start the walk",
   ] {
     press(tab, button)

@@ -24,7 +24,15 @@ pub fn open_at_sealing() -> BrowserTab {
 // Drops the soot door, fits the other two seals and starts the walk, four seconds into the smoke.
 pub fn open_at_walk() -> BrowserTab {
   tab = open_tab("/")
-  for button in ["Drop Soot door", "Start warming", "It's warm enough", "Smoke is lit", "Fireplace opening fitted", "Chimney pot fitted", "Start the walk"] {
+  for button in [
+    "Drop Soot door",
+    "Start warming",
+    "It's warm enough",
+    "Smoke is lit",
+    "Fireplace opening fitted",
+    "Chimney pot fitted",
+    "Start the walk",
+  ] {
     press(tab, button)
   }
 
@@ -106,7 +114,12 @@ pub fn open_at_walk_of(places: [(Str, Str)]) -> BrowserTab {
   }
 
   for button in [
-    "Start warming", "It's warm enough", "Smoke is lit", "Fireplace opening fitted", "Chimney pot fitted", "Start the walk",
+    "Start warming",
+    "It's warm enough",
+    "Smoke is lit",
+    "Fireplace opening fitted",
+    "Chimney pot fitted",
+    "Start the walk",
   ] {
     press(tab, button)
   }

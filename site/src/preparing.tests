@@ -105,7 +105,13 @@ test "a seal that came out for round 2's warming is ticked as fitted when it goe
   }
 
   expect not tab.is_checked("Chimney pot fitted")
-  for button in ["Fireplace opening left open: Not needed", "Chimney pot fitted", "Start the walk", "Smoke has gone", "End the round"] {
+  for button in [
+    "Fireplace opening left open: Not needed",
+    "Chimney pot fitted",
+    "Start the walk",
+    "Smoke has gone",
+    "End the round",
+  ] {
     press(tab, button)
   }
 

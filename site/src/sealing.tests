@@ -64,9 +64,14 @@ test "the walk waits until every opening is accounted for, and one is sealed" {
   set_time_limit(120s)
   tab = open_at_sealing()
   for button in [
-    "Fireplace opening left open: Not needed", "Fireplace opening left open: Wouldn't seal",
-    "Chimney pot left open: No safe access", "Soot door left open: Not needed",
-  ] { press(tab, button) }
+    "Fireplace opening left open: Not needed",
+    "Fireplace opening left open: Wouldn't seal",
+    "Chimney pot left open: No safe access",
+    "Soot door left open: Not needed",
+  ] {
+    press(tab, button)
+  }
+
   expect shown(tab, "li [aria-pressed=true]") == "Wouldn't seal | No safe access | Not needed"
   expect tab.is_disabled("Start the walk")
   expect shown(tab, ".held") == "The walk needs at least one seal in place."
@@ -77,10 +82,14 @@ test "the walk waits until every opening is accounted for, and one is sealed" {
   expect_held_for(tab, "Air brick")
   press(tab, "Drop Air brick")
   expect tab.is_enabled("Start the walk") and shown(tab, ".held") == ""
+  press(tab, "Record")
+  expect shown(tab, ".walked") == "Its walk hasn't started."
+  press(tab, "Sheet")
   wait(3m)
   expect tab.is_disabled("Close the sheet") and tab.count(css("li .choices")) == 0
   for button in ["Chimney pot removed", "Close the sheet", "Close it"] { press(tab, button) }
   press(tab, "See the customer's copy")
+  expect shown(tab, ".walked") == "It ended during sealing, and wasn't walked."
 }
 
 test "a tab that hasn't heard of a new seal can't start the walk without it" {

@@ -54,7 +54,14 @@ test "a seal's name outlasts the smoke without holding up the walk, but not its 
   press(tab, "Start the walk")
   wait(3m)
   expect tab.value("New seal") == "Air brick"
-  for button in ["Fireplace opening removed", "Chimney pot removed", "Soot door removed", "File", "Start a blank sheet", "Throw it away"] {
+  for button in [
+    "Fireplace opening removed",
+    "Chimney pot removed",
+    "Soot door removed",
+    "File",
+    "Start a blank sheet",
+    "Throw it away",
+  ] {
     press(tab, button)
   }
 

@@ -2,6 +2,7 @@
 import json { Json }
 
 import ./house { Direction, Place }
+import ./seals { Reason }
 
 pub table Finding | label: Str {
   clear           | "Clear"
@@ -26,6 +27,13 @@ pub data Mark {
   was_called: Bool = true,
 }
 
+// A listed seal, as it was when a walk started. It was in place unless it has a reason.
+pub data Opening { name: Text, why_open: Reason? }
+
+// A round is `unrecorded` until its sealing is over, and for good if that was in an earlier
+// release.
+pub type Sealing = unrecorded | not_walked | walked(List<Opening>)
+
 pub data Round {
   warmed_seconds: Int,
   lit_at: Moment,
@@ -33,6 +41,7 @@ pub data Round {
   ended_at: Moment? = none,
   stops: List<Int>,  // These are the ids of its places, in the order that they're called.
   direction: Direction = :hearth_up,
+  sealing: Sealing = :unrecorded,
 }
 
 pub type Logbook { pub readonly rounds: List<Round> = [], pub readonly marks: List<Mark> = [] }
@@ -185,6 +194,10 @@ pub fn Logbook.turn(edit self, direction: Direction) {
   edit round = @rounds[@rounds.size - 1]
   if round.direction != direction { round.stops.reverse() }
   round.direction = direction
+}
+
+pub fn Logbook.record_sealing(edit self, take sealing: Sealing) {
+  if not @rounds.is_empty() { @rounds[@rounds.size - 1].sealing = sealing }
 }
 
 // Writes down what was seen, or returns false. A leak is always taken. The other findings need

@@ -204,7 +204,8 @@ spec fn is_next_stage(was: Sheet, step: Step, now: Moment, next: Stage) -> Bool 
       next is :review
     }
     (:lighting(_), :light) => next is :sealing
-    (:sealing, :start_walk) if is_sealed and is_accounted_for => next is :walking
+    (:sealing, :start_walk) if is_sealed and is_accounted_for and was.log.is_smoking(now) =>
+      next is :walking
     (:sealing | :walking, :end_round) => next is :review
     (:planning | :review, :close) if not is_sealed => next == :closed(now)
     else => next == was.stage
@@ -245,11 +246,29 @@ pub fn Sheet.apply(edit self, step: Step, now: Moment) -> Bool {
       and round.stops == if @direction == old @direction { was.stops } else { was.stops.reversed() }
   }
 
-  // Once a round's sealing is over, nothing changes its direction.
+  // A walk goes on record with every listed seal, and calls none sealed that isn't in place.
+  claim if old @stage is not :walking and @stage is :walking {
+    @log.rounds.last()?.sealing is some(:walked(openings))
+      and openings.size == @seals.size
+      and every at in 0..openings.size {
+        (opening, seal) = (openings[at], @seals[at])
+        opening.name == seal.name
+          and opening.why_open == seal.left_open?.reason
+          and (opening.why_open is none) == (seal.state is :fitted(_))
+      }
+  }
+
+  claim if old @stage is :sealing and @stage is :review {
+    @log.rounds.last()?.sealing is some(:not_walked)
+  }
+
+  // Once a round's sealing is over, nothing changes its direction or what it says of the seals.
   claim every at in 0..old @log.rounds.size {
     was = (old @log).rounds[at]
     if at < old @log.rounds.size - 1 or old @stage is not :sealing {
-      @log.rounds.get(at) is some(kept) and kept.direction == was.direction
+      @log.rounds.get(at) is some(kept)
+        and kept.direction == was.direction
+        and kept.sealing == was.sealing
     }
   }
 
@@ -491,7 +510,17 @@ pub fn Sheet.apply(edit self, step: Step, now: Moment) -> Bool {
       @log.light(@house.places, warmed, 1s * @pace.smoke, now, direction: @direction)
       @stage = :sealing
     }
-    :start_walk => @stage = :walking
+    :start_walk => {
+      // The page may not yet have ended a round whose smoke has run out, and that wasn't walked.
+      if not @log.is_smoking(now) { return false }
+      openings = @seals.map(seal => logbook.Opening {
+        name: seal.name,
+        why_open: seal.why_open(@log.rounds.size),
+      })
+
+      @log.record_sealing(:walked(openings))
+      @stage = :walking
+    }
     :mark(place, finding, note) => {
       return @log.mark(place, finding, now, note: note, was_called: @is_calling(place))
     }
@@ -502,6 +531,7 @@ pub fn Sheet.apply(edit self, step: Step, now: Moment) -> Bool {
     :take_back(place) => @log.take_back(place)
     :put_off(place) => @log.put_off(place)
     :end_round => {
+      if @stage is :sealing { @log.record_sealing(:not_walked) }
       @log.end_round(now)
       @stage = :review
     }

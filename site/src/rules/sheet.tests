@@ -46,6 +46,16 @@ test "the stages come in order, and the timers end their own" {
   expect sheet.step_due(at(149)) is none and sheet.step_due(at(150)) == :end_round
 }
 
+test "a walk can't start once the smoke has run out, so its round wasn't walked" {
+  var sheet = walking()
+  for step in [Step.end_round, :start_warming, :stop_warming, :light, :seal("grate", :fit)] {
+    expect sheet.apply(step, at(0))
+  }
+
+  expect not sheet.apply(:start_walk, at(100)) and sheet.apply(:end_round, at(100))
+  expect sheet.log.rounds[1].sealing is :not_walked
+}
+
 test "a longer smoke time doesn't stretch a round that's already lit" {
   var sheet = walking()
   expect sheet.apply(:set_pace(Pace { smoke: 900 }), at(99))
@@ -134,6 +144,7 @@ type Model {
   undroppable: Set<Opening> = Set(),
   sealed: Set<Opening> = Set(),
   left_open: Map<Opening, Reason> = Map(),
+  walks: List<Text> = [],  // Each round has a line here, which is empty unless it was walked.
   is_top_down: Bool = false,
   listed_at_lighting: List<Int> = [],
   smoke_left: Int = 0,
@@ -228,12 +239,15 @@ fn Model.act(edit self, deed: Deed) {
       for room, finding in @ticks { @earlier[room] = finding }
       for opening in @openings { @undroppable.add(opening) }
       @left_open = Map()
+      @walks.push("")
       @ticks = Map()
       @trail.clear()
       (@smoke_left, @is_walking) = (100, false)
     }
     :walk => if @smoke_left > 0 and not @is_walking and @sealed.size > 0 and @awaited().is_empty() {
       @round = @ahead()
+      states = @openings.map(it => "{it.name} {@left_open.get(it)?.name else "in"}")
+      @walks[@walks.size - 1] = "{@is_top_down}: {states.join(", ")}"
       @is_walking = true
     }
     :choose(direction) => if not @is_on_walk() { @is_top_down = direction == :top_down }
@@ -298,6 +312,12 @@ fn steps_for(sheet: Sheet, deed: Deed, now: Moment) -> List<Step> {
   }
 }
 
+fn line_for(round: logbook.Round) -> Text {
+  :walked(openings) = round.sealing else return ""
+  states = openings.map(it => "{it.name} {it.why_open?.name else "in"}")
+  "{round.direction == :top_down}: {states.join(", ")}"
+}
+
 fn expect_agreement(sheet: Sheet, model: Model, now: Moment) {
   expect sheet.is_closed() == model.is_closed
   expect sheet.verdict() == model.verdict()
@@ -310,6 +330,7 @@ fn expect_agreement(sheet: Sheet, model: Model, now: Moment) {
   expect sheet.seals.map(seal => seal.is_in_place())
     == model.openings.map(it => model.sealed.has(it))
   expect sheet.seals_awaited().map(seal => seal.name) == model.awaited().map(it => "{it.name}")
+  expect sheet.log.rounds.map(line_for) == model.walks
   expect route.stops(sheet).map(place => place.id) == model.ahead()
   expect route.smoke_left(sheet, now) == model.smoke_left
   expect route.outlook(sheet, now).needed == model.seconds_needed()

@@ -19,6 +19,25 @@ pub fn timing(log: Logbook, mark: Mark) -> Text {
   "Outside a timed round"
 }
 
+// Says which way a round was walked, and how the flue was sealed for it.
+pub fn walk_of(form: Sheet, index: Int) -> Text {
+  if form.stage is :sealing and index == form.log.rounds.size - 1 {
+    return "Its walk hasn't started."
+  }
+
+  round = form.log.rounds[index]
+  match round.sealing {
+    :not_walked => "It ended during sealing, and wasn't walked."
+    :unrecorded => "{round.direction.label}. Its seals weren't recorded."
+    :walked(openings) => {
+      in_place = openings.filter(it => it.why_open is none).map(it => it.name)
+      left_open = openings.filter_map(it => it.why_open.map(why => "{it.name} ({why.label})"))
+      sealed = "{round.direction.label}. Seals in place: {in_place.join(", ")}."
+      if left_open.is_empty() { sealed } else { "{sealed} Left open: {left_open.join(", ")}." }
+    }
+  }
+}
+
 pub fn reason(form: Sheet) -> Text {
   missed = form.unchecked()
   not_checked = "Not checked while there was smoke to see: {names(form.house, missed)}."

@@ -11,6 +11,7 @@ dd { min-height: 1.5rem; margin: 0 }
 
 .pair { display: grid; grid-template-columns: repeat(auto-fit, minmax(16rem, 1fr)); gap: 1.25rem 2rem }
 .pair p { font-size: 0.9rem }
+.pair .walked { margin-top: -0.6rem; overflow-wrap: anywhere }
 .pair .typed { display: block; font-size: 1rem }
 .pair strong { color: var(--red) }
 .pair, .signatures { break-inside: avoid }

@@ -4,6 +4,7 @@ import locale
 
 import ../rules/pace { clock_text }
 import ../rules/sheet { Sheet }
+import ../rules/wording
 import ./drawing { Drawing }
 import ./findings { Findings, Outcome }
 import ./paper { Part }
@@ -63,6 +64,7 @@ view Rounds(form: Sheet) {
         }
         "."
       </p>
+      <p class="walked">{wording.walk_of(form, at)}</p>
     }
   </Part>
 }

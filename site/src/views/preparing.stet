@@ -68,7 +68,9 @@ pub view Sealing() {
       "Start the walk"
     </button>
     if not awaited.is_empty() {
-      <p class="notice held">"The walk is waiting for these to be fitted or left open: {awaited.join(", ")}."</p>
+      <p class="notice held">
+        "The walk is waiting for these to be fitted or left open: {awaited.join(", ")}."
+      </p>
     }
     if not desk.form.has_seal_in_place() {
       <p class="hint held">"The walk needs at least one seal in place."</p>

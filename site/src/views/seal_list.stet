@@ -19,7 +19,10 @@ pub view SealList() {
 fn write(name: Str, step: SealStep) -> ignorable Bool {
   is_taken = desk.write(:seal(name, step))
   if not is_taken and desk.form.stage is :walking {
-    toasts.show("That wasn't written down, as seals can't be changed during the walk.", kind: :error)
+    toasts.show(
+      "That wasn't written down, as seals can't be changed during the walk.",
+      kind: :error,
+    )
   }
 
   is_taken
@@ -60,7 +63,13 @@ view SealRow(seal: Seal) {
       <div class="choices">
         <span class="caption">"Or left open"</span>
         for reason in Reason.all {
-          <button aria-label="{seal.name} left open: {reason.label}" aria-pressed={seal.why_open(desk.form.log.rounds.size) == reason} on.click={tick(:leave_open(reason))}>{reason.label}</button>
+          <button
+            aria-label="{seal.name} left open: {reason.label}"
+            aria-pressed={seal.why_open(desk.form.log.rounds.size) == reason}
+            on.click={tick(:leave_open(reason))}
+          >
+            {reason.label}
+          </button>
         }
       </div>
     }
