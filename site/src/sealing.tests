@@ -2,7 +2,8 @@
 import test_tabs { BrowserTab, css, open_tab, wait }
 
 import ./helpers {
-  end_round_early, fall_behind, fit_all, open_at_sealing, open_at_walk, press, shown,
+  answer, end_round_early, fall_behind, fit_all, note_leak, open_at_sealing, open_at_walk, press,
+  shown,
 }
 
 with test_tabs
@@ -90,6 +91,7 @@ test "the walk waits until every opening is accounted for, and one is sealed" {
   for button in ["Chimney pot removed", "Close the sheet", "Close it"] { press(tab, button) }
   press(tab, "See the customer's copy")
   expect shown(tab, ".walked") == "It ended during sealing, and wasn't walked."
+  expect not shown(tab, ".reason").contains("left open")
 }
 
 test "a tab that hasn't heard of a new seal can't start the walk without it" {
@@ -109,4 +111,80 @@ test "on a small phone, each reason and direction is a large press" {
   boxes = tab.bounding_boxes(css(".choices button"))
   expect boxes.size == 11 and boxes.all(box => box.height >= 56.0 and box.width >= 80.0)
   expect not tab.overflows_horizontally(css("html"))
+}
+
+const passed =
+  "Every listed place was checked while there was smoke in the flue, and none was seen to leak."
+
+const open_pot = "Chimney pot was left open in round 1 (No safe access)."
+const first_walk = "Hearth up. Seals in place: Fireplace opening, Soot door. Left open: Chimney pot (No safe access)."
+
+fn walk_with_the_pot_open() -> BrowserTab {
+  tab = open_at_sealing()
+  press(tab, "Soot door fitted")
+  expect_held_for(tab, "Fireplace opening, Chimney pot")
+  expect not tab.is_visible("Drop Fireplace opening") and not tab.is_visible("Drop Chimney pot")
+  for button in [
+    "Fireplace opening fitted",
+    "Chimney pot left open: No safe access",
+    "Start the walk",
+  ] {
+    press(tab, button)
+  }
+
+  tab
+}
+
+test "a pass with the pot open says so on every copy, and a retest starts afresh" {
+  set_time_limit(120s)
+  tab = walk_with_the_pot_open()
+  answer(tab, "ccccccc")
+  outcome = "Passed | {passed} {open_pot}"
+  for button in ["Finish the round", "Soot door removed"] {
+    press(tab, button)
+    expect shown(tab, ".stamp, .reason") == outcome and tab.is_disabled("Close the sheet")
+  }
+
+  for button in ["Fireplace opening removed", "Close the sheet", "Close it"] { press(tab, button) }
+  tab.reload()
+  expect shown(tab, ".stamp, .reason") == outcome
+  press(tab, "Record")
+  expect shown(tab, ".stamp, .reason, .walked") == "{outcome} | {first_walk}"
+  for button in ["Sheet", "Test this flue again", "File", "No. 0001"] { press(tab, button) }
+  expect shown(tab, ".stamp, .reason, .walked") == "{outcome} | {first_walk}"
+  press(tab, "Sheet")
+  expect tab.is_visible("Drop Chimney pot")
+  for button in ["Start warming", "It's warm enough", "Smoke is lit"] { press(tab, button) }
+  expect shown(tab, ".notice.held").ends_with(": Fireplace opening, Chimney pot, Soot door.")
+}
+
+test "the sentence names round 1's open pot only while a Clear from that round stands" {
+  set_time_limit(120s)
+  tab = walk_with_the_pot_open()
+  answer(tab, "c")
+  is_taken_back = each(false, true)
+  if is_taken_back { press(tab, "Take back Parlour hearth") }
+  wait(3m)
+  for button in ["Start round 2", "It's warm enough"] { press(tab, button) }
+  expect shown(tab, ".notice").starts_with("The flue is still sealed.")
+  press(tab, "Smoke is lit")
+  expect_held_for(tab, "Chimney pot")
+  for button in ["Chimney pot fitted", "Start the walk"] { press(tab, button) }
+  answer(tab, if is_taken_back { "ccccccc" } else { "cccccc" })
+  press(tab, "Record")
+  expect shown(tab, ".walked")
+    == "{first_walk} | Hearth up. Seals in place: Fireplace opening, Chimney pot, Soot door."
+  expect shown(tab, ".reason") == if is_taken_back { passed } else { "{passed} {open_pot}" }
+}
+
+test "an incomplete or failed result names it too, until a leak overrules the last Clear" {
+  set_time_limit(120s)
+  tab = walk_with_the_pot_open()
+  answer(tab, "cn")
+  end_round_early(tab)
+  expect shown(tab, ".stamp") == "Incomplete" and shown(tab, ".reason").ends_with(open_pot)
+  note_leak(tab, "Nursery, Third floor")
+  expect shown(tab, ".stamp") == "Failed" and shown(tab, ".reason").ends_with(open_pot)
+  note_leak(tab, "Parlour hearth, Ground floor")
+  expect not shown(tab, ".reason").contains("left open")
 }

@@ -140,6 +140,51 @@ pub fn Logbook.verdict(self, places: [Place]) -> Verdict {
   :passed
 }
 
+// An opening that was left open in the round with this index.
+pub data Caveat { round: Int, name: Text, reason: Reason }
+
+// Returns what was left open in each round whose Clear is still some place's finding.
+pub fn Logbook.caveats(self) -> List<Caveat> {
+  claim every caveat: Caveat {
+    was_open = 0 <= caveat.round < @rounds.size
+      and @rounds[caveat.round].sealing is :walked(openings)
+      and openings.has(Opening { name: caveat.name, why_open: caveat.reason })
+    is_relied_on = any mark in @marks {
+      mark.round == caveat.round and mark.finding == :clear and not @has(mark.place, :smoke)
+    }
+
+    result.has(caveat) == (was_open and is_relied_on)
+  }
+
+  // The customer is never shown a Clear without hearing of what was open when it was given.
+  claim every place: Int {
+    if @standing(place) is some(mark)
+        and mark.finding == :clear
+        and mark.round is some(round)
+        and @rounds[round].sealing is :walked(openings) {
+      every opening in openings {
+        if opening.why_open is some(reason) {
+          result.has(Caveat { round, name: opening.name, reason })
+        }
+      }
+    }
+  }
+
+  var found = List<Caveat>()
+  for at, round in @rounds {
+    :walked(openings) = round.sealing else continue
+    if not @marks.any(
+      it => it.round == at and it.finding == :clear and not @has(it.place, :smoke)
+    ) {
+      continue
+    }
+
+    found += openings.filter_map(it => Caveat { round: at, name: it.name, reason: try it.why_open })
+  }
+
+  found
+}
+
 // Returns the stops of the latest round that are still to be answered, in order.
 pub fn Logbook.stops_left(self) -> List<Int> {
   claim every place: Int {

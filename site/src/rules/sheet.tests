@@ -145,6 +145,8 @@ type Model {
   sealed: Set<Opening> = Set(),
   left_open: Map<Opening, Reason> = Map(),
   walks: List<Text> = [],  // Each round has a line here, which is empty unless it was walked.
+  opened: List<(Int, Opening, Reason)> = [],  // These were left open for the walk of that round.
+  cleared_in: Map<Int, Int> = Map(),
   is_top_down: Bool = false,
   listed_at_lighting: List<Int> = [],
   smoke_left: Int = 0,
@@ -164,6 +166,14 @@ fn Model.missed(self) -> List<Int> {
 fn Model.verdict(self) -> Verdict {
   if @leaking.size > 0 { return :failed }
   if @listed.size > 0 and @missed().is_empty() { :passed } else { :incomplete }
+}
+
+fn Model.caveats(self) -> List<Text> {
+  relied_on =
+    @listed.filter(room => @finding(room) == :clear).filter_map(room => @cleared_in.get(room))
+  @opened
+    .filter(it => relied_on.has(it.0))
+    .map(((round, opening, reason)) => "{round} {opening.name} {reason.name}")
 }
 
 fn Model.ahead(self) -> List<Int> {
@@ -218,6 +228,7 @@ fn Model.mark(edit self, room: Int, finding: Finding) {
     @on_record.add(room)
   } else if @is_on_walk() and @ahead().has(room) {
     @ticks[room] = finding
+    if finding == :clear { @cleared_in[room] = @walks.size }
   }
 }
 
@@ -248,6 +259,10 @@ fn Model.act(edit self, deed: Deed) {
       @round = @ahead()
       states = @openings.map(it => "{it.name} {@left_open.get(it)?.name else "in"}")
       @walks[@walks.size - 1] = "{@is_top_down}: {states.join(", ")}"
+      for opening in @openings {
+        if @left_open.get(opening) is some(reason) { @opened.push((@walks.size, opening, reason)) }
+      }
+
       @is_walking = true
     }
     :choose(direction) => if not @is_on_walk() { @is_top_down = direction == :top_down }
@@ -331,6 +346,8 @@ fn expect_agreement(sheet: Sheet, model: Model, now: Moment) {
     == model.openings.map(it => model.sealed.has(it))
   expect sheet.seals_awaited().map(seal => seal.name) == model.awaited().map(it => "{it.name}")
   expect sheet.log.rounds.map(line_for) == model.walks
+  expect sheet.log.caveats().map(it => "{it.round + 1} {it.name} {it.reason.name}")
+    == model.caveats()
   expect route.stops(sheet).map(place => place.id) == model.ahead()
   expect route.smoke_left(sheet, now) == model.smoke_left
   expect route.outlook(sheet, now).needed == model.seconds_needed()

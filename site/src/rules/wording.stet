@@ -39,6 +39,12 @@ pub fn walk_of(form: Sheet, index: Int) -> Text {
 }
 
 pub fn reason(form: Sheet) -> Text {
+  caveats = form.log.caveats()
+    .map(it => " {it.name} was left open in round {it.round + 1} ({it.reason.label}).")
+  grounds(form) + caveats.join("")
+}
+
+fn grounds(form: Sheet) -> Text {
   missed = form.unchecked()
   not_checked = "Not checked while there was smoke to see: {names(form.house, missed)}."
   match form.verdict() {
