@@ -40,6 +40,11 @@ pub fn Seal.why_open(self, rounds_lit: Int) -> Reason? {
   if left.round_number == rounds_lit { left.reason } else { none }
 }
 
+fn Seal.fit(edit self, first_fitted_at: Moment) {
+  @state = :fitted(first_fitted_at)
+  @left_open = none
+}
+
 // A tick finds its seal by name, so it would never reach the second of two that shared one.
 pub fn are_named_apart(seals: [Seal]) -> Bool {
   every later in 0..seals.size {
@@ -69,11 +74,10 @@ pub fn take_step(edit seals: List<Seal>, name: Str, step: SealStep, rounds_lit: 
     return
   }
 
-  if step == :fit { seals[at].left_open = none }
   match (step, seals[at].state) {
     (:drop, _) if seals[at].can_be_dropped(rounds_lit) => _ = seals.remove(at)
-    (:fit, :planned) => seals[at].state = :fitted(now)
-    (:fit, :removed(fitted_at, _)) => seals[at].state = :fitted(fitted_at)
+    (:fit, :planned) => seals[at].fit(now)
+    (:fit, :removed(fitted_at, _)) => seals[at].fit(fitted_at)
     (:remove, :fitted(fitted_at)) => seals[at].state = :removed(fitted_at, now)
     (:leave_open(reason), :planned | :removed(_, _)) => seals[at].left_open = LeftOpen {
       round_number: rounds_lit,
