@@ -1,7 +1,7 @@
 // The rounds of smoke, what was seen in them, and the result that follows.
 import json { Json }
 
-import ./house { Direction, Place }
+import ./house { Direction, Floor, Place, highest_floor }
 import ./seals { Reason }
 
 pub table Finding | label: Str {
@@ -41,6 +41,7 @@ pub data Round {
   ended_at: Moment? = none,
   stops: List<Int>,  // These are the ids of its places, in the order that they're called.
   direction: Direction = :hearth_up,
+  top_floor: Floor? = none,  // This is the highest that was listed at lighting.
   sealing: Sealing = :unrecorded,
 }
 
@@ -207,7 +208,7 @@ pub fn Logbook.is_answered(self, place: Int) -> Bool {
 
 // Whether a place was listed at the latest lighting. If so, it became a stop, or had a mark
 // already.
-pub fn Logbook.was_listed_at_lighting(self, place: Int) -> Bool {
+fn Logbook.was_listed_at_lighting(self, place: Int) -> Bool {
   round = @rounds.last() else return false
   round.stops.has(place)
     or @marks.any(mark => mark.place == place and mark.round != @rounds.size - 1)
@@ -230,12 +231,26 @@ pub fn Logbook.light(
   }
 
   stops = direction.order(@unchecked(places)).map(place => place.id)
-  @rounds.push(Round { warmed_seconds, lit_at: now, thins_at: now + smoke, stops, direction })
+  @rounds.push(Round {
+    warmed_seconds,
+    lit_at: now,
+    thins_at: now + smoke,
+    stops,
+    direction,
+    top_floor: highest_floor(places),
+  })
 }
 
 // Turns the latest round the other way, unless it already goes in this direction.
-pub fn Logbook.turn(edit self, direction: Direction) {
+pub fn Logbook.turn(edit self, direction: Direction, places: [Place]) {
   if @rounds.is_empty() { return }
+
+  // A round that an earlier release lit has no top floor yet.
+  if @rounds[@rounds.size - 1].top_floor is none {
+    listed = places.filter(place => @was_listed_at_lighting(place.id))
+    @rounds[@rounds.size - 1].top_floor = highest_floor(listed)
+  }
+
   edit round = @rounds[@rounds.size - 1]
   if round.direction != direction { round.stops.reverse() }
   round.direction = direction

@@ -27,21 +27,19 @@ pub fn called(form: Sheet) -> Place? {
 }
 
 fn start_floor(form: Sheet) -> Floor {
-  spec counted = form.house.places.filter(
-    place => form.stage is not :sealing | :walking or form.log.was_listed_at_lighting(place.id)
-  )
-  claim if form.direction == :hearth_up and form.house.places.first() is some(hearth) {
-    result == hearth.floor
-  }
-
-  claim if form.direction == :top_down and not counted.is_empty() {
-    (any place in counted { place.floor == result })
-      and every place in counted { form.house.level(place.floor) <= form.house.level(result) }
+  spec places = form.house.places
+  claim if form.direction == :hearth_up {
+    if places.first() is some(hearth) { result == hearth.floor }
+  } else if form.stage is :sealing | :walking and form.log.rounds.last()?.top_floor is some(top) {
+    result == top
+  } else {
+    (places.is_empty() or any place in places { place.floor == result })
+      and every place in places { form.house.level(place.floor) <= form.house.level(result) }
   }
 
   if form.direction == :hearth_up { return form.house.hearth_floor() }
-  if not form.is_in_round() { return highest_floor(form.house.places) }
-  highest_floor(form.house.places.filter(place => form.log.was_listed_at_lighting(place.id)))
+  if form.is_in_round() and form.log.rounds.last()?.top_floor is some(top) { return top }
+  highest_floor(form.house.places)
 }
 
 // The page can't see the sweep, so it takes him to be at the last stop that he marked while it was

@@ -74,3 +74,17 @@ test "the sealing that's left is rounded up, and stops at zero" {
   expect times.map(time => sealing_left(form, start + time)) == [30, 30, 29, 1, 0, 0]
   expect form.step_due(start + 99s) is none
 }
+
+test "Top down starts at the top with no stop left there, and a late leak above doesn't move it" {
+  var form = pad.sample(1)
+  for step in [
+    Step.correct_place(6, :remove), :mark(5, :smoke, ""), :set_direction(:top_down), :start_warming,
+    :stop_warming, :light,
+  ] {
+    expect form.apply(step, start)
+  }
+
+  // At 150 seconds the smoke has run out, but the page hasn't yet ended the round.
+  expect form.apply(:leak_elsewhere("Attic", :fourth, ""), start + each(1s, 150s))
+  expect last_floor(form) == :third and legs(form) == [20, 10, 20, 20, 10]
+}

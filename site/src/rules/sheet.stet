@@ -246,6 +246,15 @@ pub fn Sheet.apply(edit self, step: Step, now: Moment) -> Bool {
       and round.stops == if @direction == old @direction { was.stops } else { was.stops.reversed() }
   }
 
+  // A round keeps the highest floor that was listed at its lighting, whatever is listed later.
+  claim if step is :light and result {
+    @log.rounds.last()?.top_floor == house.highest_floor(@house.places)
+  }
+
+  claim every at in 0..old @log.rounds.size {
+    if (old @log).rounds[at].top_floor is some(floor) { @log.rounds.get(at)?.top_floor == floor }
+  }
+
   // A walk goes on record with every listed seal, and calls none sealed that isn't in place.
   claim if old @stage is not :walking and @stage is :walking {
     @log.rounds.last()?.sealing is some(:walked(openings))
@@ -496,7 +505,7 @@ pub fn Sheet.apply(edit self, step: Step, now: Moment) -> Bool {
     :set_job(job) => @job = job
     :set_pace(times) => @pace = times
     :set_direction(direction) => {
-      if @stage is :sealing { @log.turn(direction) }
+      if @stage is :sealing { @log.turn(direction, @house.places) }
       @direction = direction
     }
     :add_place(name, floor) => @house.add(name, floor)
