@@ -93,7 +93,7 @@ dialog button.large { padding-inline: 0.9rem; font-size: 1.1rem }
 .ruled :is(th, td) { padding: 0.4rem 0.75rem 0.4rem 0.25rem; border-color: var(--rule); background: none; font-size: 1rem }
 .ruled th, .ruled th button { min-height: 0; color: var(--faint); font: 700 0.8rem var(--font-heading); letter-spacing: 0.05em; text-transform: uppercase }
 
-.notice { padding: 0.6rem 0.8rem; border-left: 4px solid var(--tone, var(--carbon)); background: color-mix(in srgb, var(--tone, var(--carbon)) 9%, transparent) }
+.notice { padding: 0.6rem 0.8rem; border-left: 4px solid var(--tone, var(--carbon)); background: color-mix(in srgb, var(--tone, var(--carbon)) 9%, transparent); overflow-wrap: anywhere }
 
 /* The form's parts run down one column, with the drawing beside them where there's room. */
 .spread { display: grid; grid-template-columns: minmax(0, 1fr) 21rem; align-items: start; gap: 1.5rem 2rem }

@@ -105,11 +105,13 @@ test "a tab that hasn't heard of a new seal can't start the walk without it" {
   expect_held_for(tab, "Air brick")
 }
 
-test "on a small phone, each reason and direction is a large press" {
+test "on a small phone, each reason and direction is a large press, and a long name wraps" {
+  set_time_limit(120s)
   tab = open_at_sealing()
   tab.resize(320, 568)
   boxes = tab.bounding_boxes(css(".choices button"))
   expect boxes.size == 11 and boxes.all(box => box.height >= 56.0 and box.width >= 80.0)
+  add_seal(tab, "Vent".repeat(20))
   expect not tab.overflows_horizontally(css("html"))
 }
 
