@@ -57,13 +57,22 @@ pub type Logbook { pub readonly rounds: List<Round> = [], pub readonly marks: Li
   claim every mark in @marks {
     if mark.round is some(at) { at < @rounds.size }
   }
-  // A leak is never removed or changed.
+  // A Clear or a No access is at one of its own round's stops.
+  claim every mark in @marks {
+    mark.finding == :smoke
+      or (mark.round is some(at) and 0 <= at < @rounds.size and @rounds[at].stops.has(mark.place))
+  }
+  // A leak is never removed or changed, except that it loses a round that's struck out.
   claim every method { keeps_leaks(old self, self) }
 
 pub Logbook is Json
 
 pub spec fn keeps_leaks(was: Logbook, now: Logbook) -> Bool {
-  every mark in was.marks { mark.finding != :smoke or now.marks.has(mark) }
+  every mark in was.marks {
+    is_struck = mark.round is some(at) and at >= now.rounds.size
+    mark.finding != :smoke
+      or now.marks.has(if is_struck { Mark { ..mark, round: none } } else { mark })
+  }
 }
 
 pub fn Logbook.new() -> Logbook { Logbook {} }
@@ -239,6 +248,17 @@ pub fn Logbook.light(
     direction,
     top_floor: highest_floor(places),
   })
+}
+
+// Removes the latest round. A leak that was seen in its smoke stays, as one outside any round.
+pub fn Logbook.strike_out(edit self) {
+  proved require @rounds.size > 0
+  proved require every mark in @marks { mark.round != @rounds.size - 1 or mark.finding == :smoke }
+
+  latest = @rounds.size - 1
+  @marks =
+    @marks.map(mark => if mark.round == latest { Mark { ..mark, round: none } } else { mark })
+  @rounds.truncate(latest)
 }
 
 // Turns the latest round the other way, unless it already goes in this direction.

@@ -17,7 +17,7 @@ pub data Seal {
   name: Text,
   state: SealState = :planned,
   // How many rounds had been lit when it was listed. One that was saved without this was on the
-  // plan.
+  // plan. See also `Seal.leave_open`.
   listed_after: Int = 0,
   left_open: LeftOpen? = none,  // This is the latest time, unless it has been fitted since.
 }
@@ -34,6 +34,14 @@ pub fn Seal.can_be_dropped(self, rounds_lit: Int) -> Bool {
   @state is :planned and @listed_after == rounds_lit and @left_open is none
 }
 
+// Whether it has been fitted, or was listed at a lighting or left open in the rounds up to this
+// one.
+pub spec fn Seal.is_kept_by(self, round_number: Int) -> Bool {
+  @state is not :planned
+    or @listed_after < round_number
+    or (@left_open is some(left) and left.round_number <= round_number)
+}
+
 // Returns none unless it's left open for the latest round.
 pub fn Seal.why_open(self, rounds_lit: Int) -> Reason? {
   left = try @left_open
@@ -43,6 +51,19 @@ pub fn Seal.why_open(self, rounds_lit: Int) -> Reason? {
 fn Seal.fit(edit self, first_fitted_at: Moment) {
   @state = :fitted(first_fitted_at)
   @left_open = none
+}
+
+fn Seal.leave_open(edit self, round_number: Int, reason: Reason) {
+  // A false start may forget the new reason. So that the last one still keeps the seal from being
+  // dropped, it counts from now on as listed at that round's lighting.
+  if @left_open is some(last) { @listed_after = min(@listed_after, last.round_number - 1) }
+  @left_open = LeftOpen { round_number, reason }
+}
+
+// Returns the seal as it is once the lighting that followed this many rounds has been struck out.
+pub fn Seal.back_to(self, rounds_lit: Int) -> Seal {
+  left_open = if @why_open(rounds_lit + 1) is none { @left_open } else { none }
+  Seal { ..self, listed_after: min(@listed_after, rounds_lit), left_open }
 }
 
 // A tick finds its seal by name, so it would never reach the second of two that shared one.
@@ -79,10 +100,7 @@ pub fn take_step(edit seals: List<Seal>, name: Str, step: SealStep, rounds_lit: 
     (:fit, :planned) => seals[at].fit(now)
     (:fit, :removed(fitted_at, _)) => seals[at].fit(fitted_at)
     (:remove, :fitted(fitted_at)) => seals[at].state = :removed(fitted_at, now)
-    (:leave_open(reason), :planned | :removed(_, _)) => seals[at].left_open = LeftOpen {
-      round_number: rounds_lit,
-      reason,
-    }
+    (:leave_open(reason), :planned | :removed(_, _)) => seals[at].leave_open(rounds_lit, reason)
     else => {}
   }
 }

@@ -34,6 +34,7 @@ pub type Step =
   | stop_warming
   | stand_down
   | light
+  | strike_out
   | start_walk
   | mark(place: Int, finding: Finding, note: Text)
   | leak_elsewhere(name: Text, floor: Floor, note: Text)
@@ -67,6 +68,13 @@ pub type Sheet {
   // A round is open during sealing and the walk, and at no other stage.
   claim (@log.rounds.last() is some(round) and round.ended_at is none)
     == (@stage is :sealing | :walking)
+  // Every round but the latest has ended.
+  claim every at in 0..@log.rounds.size - 1 { @log.rounds[at].ended_at is not none }
+  // During sealing, a round has no walk on record, and no mark but a leak.
+  claim if @stage is :sealing {
+    @log.rounds.last()?.sealing is some(:unrecorded)
+      and every mark in @log.marks { mark.round != @log.rounds.size - 1 or mark.finding == :smoke }
+  }
   // A running round goes the way that he has chosen.
   claim if @stage is :sealing | :walking { @log.rounds.last()?.direction == @direction }
   // A place that's added later can't inherit a mark.
@@ -181,6 +189,7 @@ pub fn Sheet.allows(self, step: Step) -> Bool {
     :stop_warming => @stage is :warming(_)
     :stand_down => @stage is :warming(_) | :lighting(_)
     :light => @stage is :lighting(_)
+    :strike_out => @stage is :sealing
     :start_walk => @stage is :sealing and @has_seal_in_place() and @seals_awaited().is_empty()
     :end_round => @is_in_round()
     :close => @is_at_rest() and not @has_seal_in_place()
@@ -204,6 +213,8 @@ spec fn is_next_stage(was: Sheet, step: Step, now: Moment, next: Stage) -> Bool 
       next is :review
     }
     (:lighting(_), :light) => next is :sealing
+    (:sealing, :strike_out) if was.log.is_smoking(now) =>
+      next is :lighting(warmed) and was.log.rounds.last()?.warmed_seconds == warmed
     (:sealing, :start_walk) if is_sealed and is_accounted_for and was.log.is_smoking(now) =>
       next is :walking
     (:sealing | :walking, :end_round) => next is :review
@@ -220,7 +231,55 @@ spec fn mark_made(was: Sheet, place: Int, finding: Finding, note: Text, now: Mom
 
 // Takes a step, or returns false if the rules refuse it.
 pub fn Sheet.apply(edit self, step: Step, now: Moment) -> Bool {
+  spec is_struck = step is :strike_out and old (@stage is :sealing and @log.is_smoking(now))
+  spec rounds_kept = old @log.rounds.size - (if is_struck { 1 } else { 0 })
+
   claim result or identical(self, old self)
+
+  // A false start is taken exactly during sealing, while there's smoke. It takes off the latest
+  // round, and leaves the earlier ones and the places as they were.
+  claim if step is :strike_out { result == is_struck }
+  claim if is_struck {
+    @log.rounds == (old @log.rounds)[..rounds_kept] and @house == old @house
+  }
+
+  // Only a lighting adds a round, and it puts the warming on record.
+  claim @log.rounds.size == rounds_kept + (if step is :light and result { 1 } else { 0 })
+  claim if step is :light and old @stage is :lighting(warmed) {
+    @log.rounds.last()?.warmed_seconds == warmed
+  }
+
+  // No step loses a round that has ended, has run out of smoke or has been walked.
+  claim every at in 0..old @log.rounds.size {
+    was = (old @log).rounds[at]
+    if was.ended_at is not none or now >= was.thins_at or was.sealing is :walked(_) {
+      @log.rounds.get(at)?.lit_at == was.lit_at
+    }
+  }
+
+  // A false start keeps every mark. Its own are all leaks, which are then outside any round.
+  claim if is_struck {
+    @log.marks.size == old @log.marks.size and every at in 0..@log.marks.size {
+      was = (old @log).marks[at]
+      if was.round == rounds_kept {
+        was.finding == :smoke and @log.marks[at] == Mark { ..was, round: none }
+      } else {
+        @log.marks[at] == was
+      }
+    }
+  }
+
+  // It moves no seal, and forgets what was left open for it. A seal can then be dropped, unless it
+  // has been fitted, or an earlier round had it listed at lighting or left open.
+  claim if is_struck {
+    @seals.size == old @seals.size and every at in 0..@seals.size {
+      (was, seal) = ((old @seals)[at], @seals[at])
+      seal.name == was.name
+        and seal.state == was.state
+        and seal.why_open(rounds_kept + 1) is none
+        and seal.can_be_dropped(rounds_kept) != was.is_kept_by(rounds_kept)
+    }
+  }
 
   // The job and the times are what he last gave, and the sheet keeps its number.
   claim @job == if step is :set_job(job) and old @stage is not :closed(_) { job } else { old @job }
@@ -241,7 +300,7 @@ pub fn Sheet.apply(edit self, step: Step, now: Moment) -> Bool {
     @log.rounds.last()?.stops == @direction.order(@unchecked()).map(place => place.id)
   }
 
-  claim if old @stage is :sealing and (old @log.rounds).last() is some(was) {
+  claim if old @stage is :sealing and not is_struck and (old @log.rounds).last() is some(was) {
     @log.rounds.last() is some(round)
       and round.stops == if @direction == old @direction { was.stops } else { was.stops.reversed() }
   }
@@ -251,7 +310,7 @@ pub fn Sheet.apply(edit self, step: Step, now: Moment) -> Bool {
     @log.rounds.last()?.top_floor == house.highest_floor(@house.places)
   }
 
-  claim every at in 0..old @log.rounds.size {
+  claim every at in 0..rounds_kept {
     if (old @log).rounds[at].top_floor is some(floor) { @log.rounds.get(at)?.top_floor == floor }
   }
 
@@ -298,8 +357,8 @@ pub fn Sheet.apply(edit self, step: Step, now: Moment) -> Bool {
   }
 
   // A mark leaves the record just when it's a Clear or a No access from the latest round, and is
-  // taken back on the walk or in the review.
-  claim every mark in old @log.marks {
+  // taken back on the walk or in the review. A false start's marks have their own claim, above.
+  claim is_struck or every mark in old @log.marks {
     @log.marks.has(mark)
       != (step == :take_back(mark.place)
         and mark.finding != :smoke
@@ -322,7 +381,7 @@ pub fn Sheet.apply(edit self, step: Step, now: Moment) -> Bool {
     id = listed?.id else old @house.next_id
     @log.marks == old @log.marks + [mark_made(old self, id, :smoke, note, now)]
   } else {
-    every mark in @log.marks { (old @log.marks).has(mark) }
+    is_struck or every mark in @log.marks { (old @log.marks).has(mark) }
   }
 
   // A round lasts for the sweep's own smoke time, and calls just the places that are unchecked.
@@ -336,7 +395,7 @@ pub fn Sheet.apply(edit self, step: Step, now: Moment) -> Bool {
   }
 
   // A round's times stay on record as they were when it was lit.
-  claim every at in 0..old @log.rounds.size {
+  claim every at in 0..rounds_kept {
     was = (old @log).rounds[at]
     @log.rounds.get(at) is some(kept)
       and kept.lit_at == was.lit_at
@@ -355,13 +414,13 @@ pub fn Sheet.apply(edit self, step: Step, now: Moment) -> Bool {
     if @log.is_smoking(time) { (old @log).is_smoking(time) }
   }
 
-  // Once he says that the smoke has gone, no timer is running, whatever the clock reads later.
-  claim if step is :end_round {
+  // Once he ends a round or strikes it out, no timer is running, whatever the clock reads later.
+  claim if step is :end_round or is_struck {
     every time: Moment { not @log.is_smoking(time) }
   }
 
   // Nothing else cuts a round short.
-  claim step is :end_round or every time: Moment {
+  claim step is :end_round or is_struck or every time: Moment {
     if (old @log).is_smoking(time) { @log.is_smoking(time) }
   }
 
@@ -391,7 +450,9 @@ pub fn Sheet.apply(edit self, step: Step, now: Moment) -> Bool {
 
   // A place that was missed can't be dropped or renamed to get a pass.
   claim every place in old @house.places {
-    if (old @log).mentions(place.id) { @house.places.has(place) and @log.mentions(place.id) }
+    is_on_record = (old @log).has(place.id, :smoke)
+      or any at in 0..rounds_kept { (old @log).rounds[at].stops.has(place.id) }
+    if is_on_record { @house.places.has(place) and @log.mentions(place.id) }
   }
 
   // A place that he adds is listed, and has to be checked like the rest.
@@ -427,12 +488,22 @@ pub fn Sheet.apply(edit self, step: Step, now: Moment) -> Bool {
   // No seal changes during the walk.
   claim if old @stage is :walking { @seals == old @seals }
 
-  // A lighting keeps every seal that's listed, for good. Only its own drop takes any other off.
-  claim every seal in old @seals {
+  // A lighting keeps every seal that's listed, unless it's struck out. Only its own drop takes any
+  // other off.
+  claim is_struck or every seal in old @seals {
     is_kept = (step is :light and result) or not seal.can_be_dropped(old @log.rounds.size)
     if is_kept or step != :seal(seal.name, :drop) {
       any kept in @seals {
         kept.name == seal.name and not (is_kept and kept.can_be_dropped(@log.rounds.size))
+      }
+    }
+  }
+
+  // Once a round before the latest has kept a seal, it always does, so a false start can't free it.
+  claim every seal in old @seals {
+    every round_number in 1..old @log.rounds.size {
+      if seal.is_kept_by(round_number) {
+        any kept in @seals { kept.name == seal.name and kept.is_kept_by(round_number) }
       }
     }
   }
@@ -464,8 +535,10 @@ pub fn Sheet.apply(edit self, step: Step, now: Moment) -> Bool {
   claim every seal in @seals {
     if seal.why_open(@log.rounds.size) is some(reason) {
       not seal.can_be_dropped(@log.rounds.size)
-        and @log.rounds.size == old @log.rounds.size
+        and @log.rounds.size == rounds_kept
         and ((old @seals).has(seal)
+          or (is_struck
+            and any was in old @seals { was.name == seal.name and was.left_open == seal.left_open })
           or (step == :seal(seal.name, :leave_open(reason)) and old @stage is :sealing))
     }
   }
@@ -476,12 +549,12 @@ pub fn Sheet.apply(edit self, step: Step, now: Moment) -> Bool {
   }
 
   // Nothing but its own tick puts a seal in.
-  claim every seal in @seals {
+  claim is_struck or every seal in @seals {
     if seal.state is :fitted(_) and step != :seal(seal.name, :fit) { (old @seals).has(seal) }
   }
 
   // Nothing but its own tick takes a seal out.
-  claim every seal in old @seals {
+  claim is_struck or every seal in old @seals {
     if seal.state is :fitted(_) and step != :seal(seal.name, :remove) { @seals.has(seal) }
   }
 
@@ -518,6 +591,14 @@ pub fn Sheet.apply(edit self, step: Step, now: Moment) -> Bool {
       warmed = @seconds_warmed(now)
       @log.light(@house.places, warmed, 1s * @pace.smoke, now, direction: @direction)
       @stage = :sealing
+    }
+    :strike_out => {
+      // A round whose smoke has run out is over, though the page may not yet have ended it.
+      if not @log.is_smoking(now) { return false }
+      earlier = @log.rounds.size - 1
+      @stage = :lighting(@log.rounds[earlier].warmed_seconds)
+      @seals = @seals.map(seal => seal.back_to(earlier))
+      @log.strike_out()
     }
     :start_walk => {
       // The page may not yet have ended a round whose smoke has run out, and that wasn't walked.

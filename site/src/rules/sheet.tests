@@ -103,6 +103,71 @@ test "a leak elsewhere needs a name" {
   expect sheet == cottage()
 }
 
+fn take_all(edit sheet: Sheet, steps: [Step], now: Moment) {
+  for step in steps { expect sheet.apply(step, now) }
+}
+
+const warm_and_light = [Step.start_warming, :stop_warming, :light]
+const warm_and_light_again = [Step.end_round, :start_warming, :stop_warming, :light]
+
+test "a false start puts the sheet back as it was before the lighting, in any round" {
+  var sheet = cottage()
+  if each(false, true) {
+    sheet = walking()
+    take_all(edit sheet, [:mark(0, :clear, ""), :mark(1, :no_access, ""), :end_round], at(5))
+  }
+
+  expect sheet.apply(:start_warming, at(10)) and sheet.apply(:stop_warming, at(55))
+  unlit = copy sheet
+  for second in [60, 70, 80] {
+    expect sheet.apply(:light, at(second)) and sheet.apply(:strike_out, at(second + 5))
+    expect sheet == unlit and not sheet.apply(:strike_out, at(second + 6))
+  }
+}
+
+test "a round can't be struck out once it's walked or ended, or its smoke has run out" {
+  var sheet = walking()
+  expect not sheet.apply(:strike_out, at(1))
+  take_all(edit sheet, warm_and_light_again, at(10))
+  expect not sheet.apply(:strike_out, at(110))
+  if each(false, true) {
+    expect sheet.apply(:strike_out, at(110) - 1ms) and sheet.log.rounds.size == 1
+  } else {
+    expect sheet.apply(:end_round, at(20)) and not sheet.apply(:strike_out, at(20))
+  }
+}
+
+test "a leak outlasts its false start, and the next lighting doesn't inherit it" {
+  var sheet = cottage()
+  take_all(edit sheet, warm_and_light, at(0))
+  take_all(edit sheet, [:mark(1, :smoke, "Skirting"), :strike_out], at(5))
+  expect not sheet.allows(:correct_place(1, :remove)) and sheet.allows(:correct_place(2, :remove))
+  expect sheet.apply(:light, at(20)) and sheet.log.rounds[0].stops == [0, 2]
+  expect sheet.log.leaks().map(it => (it.place, it.at, it.note)) == [(1, at(5), "Skirting")]
+  expect sheet.log.marks[0].round is none and sheet.verdict() == :failed
+}
+
+test "a false start frees a seal that only it kept, but not one left open in the round before" {
+  var sheet = cottage()
+  take_all(edit sheet, warm_and_light, at(0))
+  take_all(edit sheet, [:seal("vent", :plan), :seal("vent", :leave_open(:not_needed))], at(1))
+  take_all(edit sheet, [:seal("hatch", :plan)], at(2))
+  take_all(edit sheet, warm_and_light_again, at(3))
+  take_all(edit sheet, [:seal("door", :plan), :seal("brick", :plan), :seal("brick", :fit)], at(4))
+  for _ in 0..each(0..3) {
+    for name in ["vent", "hatch", "door"] {
+      expect sheet.apply(:seal(name, :leave_open(:would_not_seal)), at(5))
+    }
+  }
+
+  expect sheet.apply(:strike_out, at(6))
+  for name in ["pot", "vent", "hatch", "door", "brick"] {
+    _ = sheet.apply(:seal(name, :drop), at(7))
+  }
+
+  expect sheet.seals.map(seal => seal.name) == ["pot", "grate", "vent", "brick"]
+}
+
 // The rest of this file is a plain model of the brief. It shares no code with the rules.
 
 type Room = Int where 0 <= it <= 4  // Rooms 3 and 4 are there only once they've been added.
@@ -112,6 +177,8 @@ type Name = hearth | bedroom | loft | cupboard
 // What a sweep might do. `light` goes through warming too, so that random runs get to a walk.
 type Deed =
   | light
+  | false_start
+  | go_back
   | walk
   | choose(Direction)
   | mark(Room, Finding)
@@ -134,14 +201,15 @@ type Model {
   floors: List<Floor> = [:ground, :first, :loft],  // Each room's number is its index here.
   names: List<Name> = [:hearth, :bedroom, :loft],
   listed: List<Int> = [0, 1, 2],
-  on_record: Set<Int> = Set(),
+  on_record: List<List<Int>> = [],  // Each round has its stops here.
   leaking: Set<Int> = Set(),
   earlier: Map<Int, Finding> = Map(),  // These are the ticks of the rounds before the latest.
   ticks: Map<Int, Finding> = Map(),
   round: List<Int> = [],
   trail: List<(Int, Finding)> = [],  // These are this round's marks at a called stop, in order.
   openings: List<Opening> = [:pot, :grate],
-  undroppable: Set<Opening> = Set(),
+  ever_fitted: Set<Opening> = Set(),
+  kept: List<List<Opening>> = [],  // Each round has those listed at its lighting, or left open.
   sealed: Set<Opening> = Set(),
   left_open: Map<Opening, Reason> = Map(),
   walks: List<Text> = [],  // Each round has a line here, which is empty unless it was walked.
@@ -149,6 +217,10 @@ type Model {
   cleared_in: Map<Int, Int> = Map(),
   is_top_down: Bool = false,
   listed_at_lighting: List<Int> = [],
+  ticks_before: Map<Int, Finding> = Map(),  // These three are as they were before the lighting.
+  earlier_before: Map<Int, Finding> = Map(),
+  left_open_before: Map<Opening, Reason> = Map(),
+  is_waiting_to_light: Bool = false,
   smoke_left: Int = 0,
   is_walking: Bool = false,
   is_closed: Bool = false,
@@ -221,11 +293,14 @@ fn Model.awaited(self) -> List<Opening> {
   @openings.filter(it => not @sealed.has(it) and not @left_open.has(it))
 }
 
+fn Model.can_drop(self, opening: Opening) -> Bool {
+  not @ever_fitted.has(opening) and not @kept.any(round => round.has(opening))
+}
+
 fn Model.mark(edit self, room: Int, finding: Finding) {
   if @is_on_walk() and @ahead().first() == room { @trail.push((room, finding)) }
   if finding == :smoke and @listed.has(room) {
     @leaking.add(room)
-    @on_record.add(room)
   } else if @is_on_walk() and @ahead().has(room) {
     @ticks[room] = finding
     if finding == :clear { @cleared_in[room] = @walks.size }
@@ -244,17 +319,25 @@ fn Model.add(edit self, name: Name, floor: Floor) -> Int {
 fn Model.act(edit self, deed: Deed) {
   if @is_closed and deed is not :mark(_, :smoke) | :leak_elsewhere(_, _) { return }
   match deed {
-    :light => if @smoke_left == 0 and not @missed().is_empty() {
+    :light => if @is_waiting_to_light or (@smoke_left == 0 and not @missed().is_empty()) {
+      (@ticks_before, @earlier_before, @left_open_before) = (@ticks, @earlier, @left_open)
+      @is_waiting_to_light = false
       @listed_at_lighting = @listed
-      for room in @missed() { @on_record.add(room) }
+      @on_record.push(@missed())
       for room, finding in @ticks { @earlier[room] = finding }
-      for opening in @openings { @undroppable.add(opening) }
+      @kept.push(@openings)
       @left_open = Map()
       @walks.push("")
       @ticks = Map()
       @trail.clear()
       (@smoke_left, @is_walking) = (100, false)
     }
+    :false_start => if @smoke_left > 0 and not @is_walking {
+      (@ticks, @earlier, @left_open) = (@ticks_before, @earlier_before, @left_open_before)
+      _ = (@on_record.pop(), @kept.pop(), @walks.pop())
+      (@smoke_left, @is_waiting_to_light) = (0, true)
+    }
+    :go_back => @is_waiting_to_light = false
     :walk => if @smoke_left > 0 and not @is_walking and @sealed.size > 0 and @awaited().is_empty() {
       @round = @ahead()
       states = @openings.map(it => "{it.name} {@left_open.get(it)?.name else "in"}")
@@ -265,7 +348,9 @@ fn Model.act(edit self, deed: Deed) {
 
       @is_walking = true
     }
-    :choose(direction) => if not @is_on_walk() { @is_top_down = direction == :top_down }
+    :choose(direction) => if not @is_on_walk() and not @is_waiting_to_light {
+      @is_top_down = direction == :top_down
+    }
     :mark(room, finding) => @mark(room, finding)
     :leak_elsewhere(name, floor) => {
       known = @listed.first_where(room => @names[room] == name and @floors[room] == floor)
@@ -273,33 +358,36 @@ fn Model.act(edit self, deed: Deed) {
       @mark(room, :smoke)
     }
     :clear_next => if @ahead().first() is some(room) { @mark(room, :clear) }
-    :take_back(room) => {
+    :take_back(room) => if not @is_waiting_to_light {
       _ = @ticks.swap_remove(room)
       @trail.retain(((marked, finding)) => marked != room or finding == :smoke)
     }
     :leave_till_last(room) => if @is_on_walk() { @round.sort_by(stop => stop == room) }
     :end_round => @smoke_left = 0
     :add_place(floor) => _ = @add(:cupboard, floor)
-    :remove_place(room) => if not @on_record.has(room) { @listed.retain(other => other != room) }
+    :remove_place(room) => if not @leaking.has(room) and not @on_record.any(it => it.has(room)) {
+      @listed.retain(other => other != room)
+    }
     :fit(opening) => if not @is_on_walk() and @openings.has(opening) {
       @sealed.add(opening)
-      @undroppable.add(opening)
-      _ = @left_open.swap_remove(opening)
+      @ever_fitted.add(opening)
+      _ = (@left_open.swap_remove(opening), @left_open_before.swap_remove(opening))
     }
     :unseal(opening) => if not @is_on_walk() { @sealed.swap_remove(opening) }
     :leave_open(opening, reason) => if @smoke_left > 0 and not @is_walking {
       if @sealed.has(opening) or not @openings.has(opening) { return }
       @left_open[opening] = reason
-      @undroppable.add(opening)
+      _ = @left_open_before.swap_remove(opening)
+      @kept[@kept.size - 1].push(opening)
     }
     :add_seal(opening) => if not @is_on_walk() and not @openings.has(opening) {
       @openings.push(opening)
     }
-    :drop_seal(opening) => if not @is_on_walk() and not @undroppable.has(opening) {
+    :drop_seal(opening) => if not @is_on_walk() and @can_drop(opening) {
       @openings.retain(it => it != opening)
     }
     :dawdle(seconds) => @smoke_left = max(0, @smoke_left - seconds)
-    :close => @is_closed = @smoke_left == 0 and @sealed.size == 0
+    :close => @is_closed = @smoke_left == 0 and @sealed.size == 0 and not @is_waiting_to_light
   }
 }
 
@@ -307,6 +395,8 @@ fn Model.act(edit self, deed: Deed) {
 fn steps_for(sheet: Sheet, deed: Deed, now: Moment) -> List<Step> {
   match deed {
     :light => [:start_warming, :stop_warming, :light]
+    :false_start => [:strike_out]
+    :go_back => [:stand_down]
     :walk => [:start_walk]
     :choose(direction) => [:set_direction(direction)]
     :mark(room, finding) => [:mark(room, finding, "")]
@@ -344,6 +434,8 @@ fn expect_agreement(sheet: Sheet, model: Model, now: Moment) {
   expect sheet.seals.map(seal => seal.name[..]) == model.openings.map(it => it.name)
   expect sheet.seals.map(seal => seal.is_in_place())
     == model.openings.map(it => model.sealed.has(it))
+  expect sheet.seals.map(seal => seal.can_be_dropped(sheet.log.rounds.size))
+    == model.openings.map(it => model.can_drop(it))
   expect sheet.seals_awaited().map(seal => seal.name) == model.awaited().map(it => "{it.name}")
   expect sheet.log.rounds.map(line_for) == model.walks
   expect sheet.log.caveats().map(it => "{it.round + 1} {it.name} {it.reason.name}")
@@ -352,18 +444,20 @@ fn expect_agreement(sheet: Sheet, model: Model, now: Moment) {
   expect route.smoke_left(sheet, now) == model.smoke_left
   expect route.outlook(sheet, now).needed == model.seconds_needed()
   expect pad.can_put_away(sheet)
-    == (model.is_closed or model.sealed.size + model.on_record.size == 0)
+    == (model.is_closed or model.sealed.size + model.on_record.size + model.leaking.size == 0)
 }
 
 // Each round has deeds for its sealing and for its walk, or few runs would get to a second one.
 test "a sheet agrees with a plain model of the brief" (
   plan: List<Deed>,
-  rounds: List<(List<Deed>, Reason, List<Deed>)>,
+  rounds: List<(List<Deed>?, List<Deed>, Reason, List<Deed>)>,
 ) {
   var sheet = cottage(), model = Model {}, clock = 0, deeds = List<Deed>()
   if each(false, true) { deeds.extend(plan) }
-  for (sealing, reason, walk) in rounds {
-    deeds += [Deed.end_round, :light] + sealing
+  for (struck, sealing, reason, walk) in rounds {
+    deeds += [Deed.end_round, :light]
+    if struck is some(wasted) { deeds += wasted + [Deed.false_start, :light] }
+    deeds += sealing
     deeds += [Deed.fit(:pot), :leave_open(:grate, reason), :leave_open(:vent, reason), :walk] + walk
   }
 
