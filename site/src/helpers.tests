@@ -47,6 +47,10 @@ pub fn end_round_early(tab: BrowserTab) {
   for button in ["Smoke has gone", "End the round"] { press(tab, button) }
 }
 
+pub fn strike_out(tab: BrowserTab) {
+  for button in ["False start", "Strike it out"] { press(tab, button) }
+}
+
 // Ends the first round early, and goes on to the second round's walk, two seconds into its smoke.
 pub fn walk_again(tab: BrowserTab) {
   end_round_early(tab)

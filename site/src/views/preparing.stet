@@ -4,6 +4,7 @@ import ../drafts
 import ../rules/pace { clock_text }
 import ../rules/route
 import ./direction_choice { DirectionChoice }
+import ./false_start
 import ./paper { Part }
 import ./seal_list { SealList }
 import ./smoke_gone
@@ -75,6 +76,9 @@ pub view Sealing() {
     if not desk.form.has_seal_in_place() {
       <p class="hint held">"The walk needs at least one seal in place."</p>
     }
-    <button class="ghost" on.click={smoke_gone.ask()}>"Smoke has gone"</button>
+    <div class="row ways-out">
+      <button class="ghost" on.click={false_start.ask()}>"False start"</button>
+      <button class="ghost" on.click={smoke_gone.ask()}>"Smoke has gone"</button>
+    </div>
   </div>
 }

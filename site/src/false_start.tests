@@ -1,0 +1,133 @@
+// Striking out a lighting.
+import test_tabs { BrowserTab, css, open_tab, wait }
+
+import ./helpers { answer, fit_all, note_leak, open_at_sealing, press, shown, strike_out }
+
+with test_tabs
+
+const question = "Strike out this lighting?"
+
+// Returns what the customer's copy says in these places, and turns back to the sheet.
+fn on_record(tab: BrowserTab, selector: Str) -> Text {
+  press(tab, "Record")
+  text = shown(tab, selector)
+  press(tab, "Sheet")
+  text
+}
+
+fn expect_unlit(tab: BrowserTab) {
+  expect tab.is_enabled("Smoke is lit") and not tab.is_visible("False start")
+  expect on_record(tab, "[aria-label=Smoke] p") == "No smoke was lit."
+}
+
+test "a false start leaves no round, and the next lighting has its warming and all of the smoke" {
+  set_time_limit(120s)
+  tab = open_tab("/")
+  tab.click("Start warming")
+  wait(31s)
+  tab.click("Smoke is lit")
+  wait(20s)
+  strike_out(tab)
+  expect_unlit(tab)
+  wait(5m)
+  tab.reload()
+  expect_unlit(tab)
+  tab.click("Smoke is lit")
+  expect shown(tab, ".digits, .outlook")
+    == "2:30 | On time. 2:20 needed for 7 stops, with 0:10 to spare."
+  wait(1s)
+  fit_all(tab)
+  press(tab, "Start the walk")
+  answer(tab, "ccccccc")
+  for button in ["Finish the round", "Record"] { press(tab, button) }
+  expect shown(tab, ".stamp, .round")
+    == "Passed | Round 1 Warmed for 0:30. Lit Mar 1, 2027, 9:05 AM, and timed for 0:12."
+  expect tab.texts(css("td + td small"))
+    == ["05", "06", "07", "08", "09", "10", "11"].map(it => "Round 1, 0:{it} after lighting")
+}
+
+test "False start asks while the timer runs on, and the question goes with the smoke" {
+  set_time_limit(120s)
+  tab = open_at_sealing()
+  wait(9s)
+  tab.click("False start")
+  wait(10s)
+  tab.click("Cancel")
+  expect shown(tab, ".digits, .outlook")
+    == "2:10 | On time. 2:00 needed for 7 stops, with 0:10 to spare."
+  wait(1s)
+  tab.click("False start")
+  wait(128s)
+  expect tab.is_visible(question)
+  wait(2s)
+  expect not tab.is_visible(question) and not tab.is_visible("False start")
+  expect on_record(tab, ".round span, .walked")
+    == "Round 1 | It ended during sealing, and wasn't walked."
+}
+
+test "false starts keep the direction, and forget what was left open" {
+  set_time_limit(120s)
+  tab = open_at_sealing()
+  for button in ["Top down", "Chimney pot left open: No safe access"] { press(tab, button) }
+  for _ in 0..2 {
+    strike_out(tab)
+    press(tab, "Smoke is lit")
+  }
+
+  expect shown(tab, "#stage [aria-pressed=true]") == "Top down"
+  expect shown(tab, ".notice.held").ends_with(": Fireplace opening, Chimney pot, Soot door.")
+  fit_all(tab)
+  press(tab, "Start the walk")
+  expect tab.is_visible("Round 1") and not tab.is_visible("False start")
+  expect shown(tab, ".call") == "Loft · No stairs Stack in the loft"
+}
+
+test "Go back leads to the plan, whose places and seals are free again" {
+  set_time_limit(120s)
+  tab = open_at_sealing()
+  strike_out(tab)
+  for button in ["Go back", "Remove Linen press", "Drop Soot door"] { press(tab, button) }
+  expect tab.is_visible("Start warming") and not tab.is_visible("Soot door fitted")
+  expect shown(tab, ".estimate").starts_with("Sealing and a walk of 6 stops take 2:10 of")
+}
+
+test "Go back from round 2 leads to round 1's review, with the Record as it was" {
+  set_time_limit(120s)
+  tab = open_at_sealing()
+  fit_all(tab)
+  press(tab, "Start the walk")
+  answer(tab, "cccccnn")
+  press(tab, "Finish the round")
+  for seal in ["Fireplace opening", "Chimney pot", "Soot door"] { press(tab, "{seal} removed") }
+  before = on_record(tab, ".record")
+  for button in ["Start round 2", "It's warm enough", "Smoke is lit"] { press(tab, button) }
+  strike_out(tab)
+  press(tab, "Go back")
+  expect shown(tab, ".missed li")
+    == "Nursery Third floor, no access | Stack in the loft Loft, no access"
+  expect shown(tab, ".estimate").contains("take 1:30 of")
+  expect tab.count(css("td button", text: "Take back")) == 7
+  expect on_record(tab, ".record") == before
+  for button in ["Start round 2", "It's warm enough", "Smoke is lit"] { press(tab, button) }
+  fit_all(tab)
+  press(tab, "Start the walk")
+  answer(tab, "cc")
+  expect on_record(tab, ".stamp, .round span") == "Passed | Round 1 | Round 2"
+}
+
+test "a leak and a fitted seal outlast a false start" {
+  set_time_limit(120s)
+  tab = open_at_sealing()
+  press(tab, "Fireplace opening fitted")
+  note_leak(tab, "Hall cupboard, Ground floor")
+  expect on_record(tab, "td + td small") == "Round 1, 0:03 after lighting"
+  strike_out(tab)
+  expect_unlit(tab)
+  expect tab.is_visible("The flue is still sealed. Open it before you light the smoke.")
+  press(tab, "Smoke is lit")
+  expect on_record(tab, ".stamp, td + td small") == "Failed | Outside a timed round"
+  strike_out(tab)
+  press(tab, "Go back")
+  expect tab.is_disabled("Remove Hall cupboard") and tab.is_disabled("Close the sheet")
+  expect not tab.is_visible("Drop Fireplace opening") and tab.is_visible("Drop Chimney pot")
+}

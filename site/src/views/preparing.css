@@ -1,0 +1,1 @@
+.ways-out button { flex: 1 }
