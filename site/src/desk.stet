@@ -44,8 +44,7 @@ pub fn close(asked: Sheet) {
 // Takes a step that the sweep has agreed to, unless another tab has moved on from the round that
 // he was asked about.
 pub fn write_for_round(asked: Sheet, step: Step) {
-  newest = read_newest()
-  is_same_round = newest.number == asked.number and newest.log.rounds.size == asked.log.rounds.size
+  is_same_round = read_newest().latest_lighting() == asked.latest_lighting()
   if not (is_same_round and write(step)) { tell_of_change() }
 }
 

@@ -1,7 +1,9 @@
 // Striking out a lighting.
 import test_tabs { BrowserTab, css, open_tab, wait }
 
-import ./helpers { answer, fit_all, note_leak, open_at_sealing, press, shown, strike_out }
+import ./helpers {
+  answer, end_round_early, fit_all, note_leak, open_at_sealing, press, shown, strike_out,
+}
 
 with test_tabs
 
@@ -130,4 +132,52 @@ test "a leak and a fitted seal outlast a false start" {
   press(tab, "Go back")
   expect tab.is_disabled("Remove Hall cupboard") and tab.is_disabled("Close the sheet")
   expect not tab.is_visible("Drop Fireplace opening") and tab.is_visible("Drop Chimney pot")
+}
+
+const too_late = "That wasn't done, as the sheet has changed since you asked."
+
+test "the question goes when another tab starts the walk, and a slept tab's yes does nothing" {
+  set_time_limit(120s)
+  tab = open_at_sealing()
+  sealing = tab.stored(:unsent, "sheet")
+  press(tab, "False start")
+  other = open_tab("/")
+  fit_all(other)
+  expect tab.is_visible(question)
+  press(other, "Start the walk")
+  expect not tab.is_visible(question) and not tab.is_visible("False start")
+  if each(false, true) { end_round_early(other) }
+  other.close()
+  newest = tab.stored(:unsent, "sheet")
+
+  // It sleeps through all of that, with its question open.
+  tab.store(:unsent, "sheet", sealing)
+  press(tab, "False start")
+  tab.store(:unsent, "sheet", newest, is_heard: false)
+  press(tab, "Strike it out")
+  expect tab.is_visible(too_late) and tab.stored(:unsent, "sheet") == newest
+}
+
+test "a question about a lighting that's been struck out never counts for the next" {
+  set_time_limit(120s)
+  (button, yes) = each(("False start", "Strike it out"), ("Smoke has gone", "End the round"))
+  tab = open_at_sealing()
+  first = tab.stored(:unsent, "sheet")
+  strike_out(tab)
+  press(tab, "Smoke is lit")
+  second = tab.stored(:unsent, "sheet")
+  tab.store(:unsent, "sheet", first)
+  press(tab, button)
+  expect tab.is_visible(yes)
+  is_heard = each(true, false)
+  tab.store(:unsent, "sheet", second, is_heard: is_heard)
+  wait(1s)
+  if is_heard {
+    expect not tab.is_visible(yes)
+  } else {
+    press(tab, yes)
+    expect tab.is_visible(too_late)
+  }
+
+  expect tab.stored(:unsent, "sheet") == second
 }

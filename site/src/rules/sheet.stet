@@ -144,6 +144,11 @@ pub fn Sheet.is_in_round(self) -> Bool { @stage is :sealing | :walking }
 
 pub fn Sheet.is_at_rest(self) -> Bool { @stage is :planning | :review }
 
+// Tells the latest lighting from any other. After a false start, two have had one round's number.
+pub fn Sheet.latest_lighting(self) -> (Int, Int, Moment?) {
+  (@number, @log.rounds.size, @log.rounds.last()?.lit_at)
+}
+
 pub fn Sheet.has_seal_in_place(self) -> Bool { @seals.any(seal => seal.is_in_place()) }
 
 // Returns the seals that are neither in place nor left open for the latest round.

@@ -19,10 +19,10 @@ pub action ask() {
   }
 }
 
-live is_sealing = desk.form.stage is :sealing
+live being_sealed = if desk.form.stage is :sealing { some(desk.form.latest_lighting()) } else { none }
 
 task close_with_the_sealing {
-  restart on @is_sealing
+  restart on @being_sealed
 
   ask.stop()
 }

@@ -22,11 +22,7 @@ pub action ask() {
   }
 }
 
-live running_round = if desk.form.is_in_round() {
-  some((desk.number, desk.form.log.rounds.size))
-} else {
-  none
-}
+live running_round = if desk.form.is_in_round() { some(desk.form.latest_lighting()) } else { none }
 
 task close_with_the_round {
   restart on @running_round
