@@ -26,6 +26,9 @@
   scroll-padding-block: 1rem 6rem;
 }
 
+/* The foot of the sheet is taller while it has Start the walk. */
+:root:has(.start-walk) { --toasts-inset: auto 1rem 9.75rem auto; scroll-padding-bottom: 10.25rem }
+
 body { background: radial-gradient(ellipse at top, #3d3733, var(--desk) 70%) var(--desk); min-height: 100dvh }
 
 h1, h2, h3, .caption, button {

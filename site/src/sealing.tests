@@ -190,3 +190,51 @@ test "an incomplete or failed result names it too, until a leak overrules the la
   note_leak(tab, "Parlour hearth, Ground floor")
   expect not shown(tab, ".reason").contains("left open")
 }
+
+fn expect_start_in_sight(tab: BrowserTab, width: Int, height: Int) {
+  (start, leak) = (tab.bounding_box("Start the walk"), tab.bounding_box("Note a leak"))
+  expect tab.is_enabled("Start the walk") and not start.overlaps(leak)
+  for box in [start, leak] {
+    expect box.x >= 0.0 and box.x + box.width <= F64(width)
+    expect box.y >= 0.0 and box.y + box.height <= F64(height)
+  }
+}
+
+test "on a phone, Start the walk is in sight once it can be pressed, and hides nothing for good" {
+  set_time_limit(120s)
+  (width, height) = each((390, 800), (360, 640))
+  tab = open_tab("/")
+  tab.resize(width, height)
+  for button in ["Start warming", "It's warm enough", "Smoke is lit"] { press(tab, button) }
+  fit_all(tab)
+  expect_start_in_sight(tab, width, height)
+  for pixels in [5000.0, -5000.0] {
+    tab.scroll_by("Note a leak", 0.0, pixels)
+    wait(1s)
+    expect_start_in_sight(tab, width, height)
+  }
+
+  for button in ["Top down", "Smoke has gone", "Cancel", "False start", "Strike it out"] {
+    press(tab, button)
+  }
+
+  // The seals are still in, so the next lighting can be walked at once.
+  press(tab, "Smoke is lit")
+  expect_start_in_sight(tab, width, height)
+  press(tab, "Start the walk")
+  expect shown(tab, ".called") == "Stack in the loft"
+}
+
+test "a double tap on the last seal doesn't start the walk, though the button comes up under it" {
+  set_time_limit(120s)
+  tab = open_at_sealing()
+  tab.resize(360, 700)
+  for button in ["Fireplace opening fitted", "Chimney pot fitted"] { press(tab, button) }
+  target = each("Soot door fitted", css("li:last-child label .caption"))
+  last = tab.bounding_box(target)
+  tab.double_click(target)
+  wait(1s)
+  expect tab.is_enabled("Start the walk") and not tab.is_visible("Round 1")
+  start = tab.bounding_box("Start the walk")
+  expect start.y < last.y + last.height / 2.0 < start.y + start.height
+}

@@ -7,8 +7,7 @@ pub action ask() {
   skip if running
 
   asked = copy desk.form
-  detail =
-    "It won't count as a round, and you can light again without warming. The timer is still running."
+  detail = "It won't count as a round, and you can light again without warming. The timer is still running."
   if await dialog.confirm(
     "Strike out this lighting?",
     detail: detail,
@@ -19,7 +18,11 @@ pub action ask() {
   }
 }
 
-live being_sealed = if desk.form.stage is :sealing { some(desk.form.latest_lighting()) } else { none }
+live being_sealed = if desk.form.stage is :sealing {
+  some(desk.form.latest_lighting())
+} else {
+  none
+}
 
 task close_with_the_sealing {
   restart on @being_sealed

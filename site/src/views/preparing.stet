@@ -49,7 +49,6 @@ pub view Lighting() {
 }
 
 pub view Sealing() {
-  can_walk = desk.form.allows(:start_walk)
   awaited = desk.form.seals_awaited().map(seal => seal.name)
 
   <Part title="Seal the flue">
@@ -65,9 +64,10 @@ pub view Sealing() {
   <SealList/>
   <div class="stack">
     <DirectionChoice/>
-    <button class="primary large" disabled={not can_walk} on.click={desk.write(:start_walk)}>
-      "Start the walk"
-    </button>
+    // Once it can be pressed, it moves to the foot of the sheet, which is always in sight.
+    if not desk.form.allows(:start_walk) {
+      <button class="primary large" disabled>"Start the walk"</button>
+    }
     if not awaited.is_empty() {
       <p class="notice held">
         "The walk is waiting for these to be fitted or left open: {awaited.join(", ")}."

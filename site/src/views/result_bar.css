@@ -14,11 +14,12 @@ footer {
 
 .verdict { color: var(--tone); font: 700 1.4rem/1.1 var(--font-heading); letter-spacing: 0.1em; text-transform: uppercase }
 mark { padding: 0 0.25rem; background: var(--highlighter); color: inherit; white-space: nowrap }
-button { border: 2px solid var(--red); background: none; color: var(--red) }
+.start-walk { grid-column: 1 / -1; margin-bottom: 0.5rem }
+.note-leak { border: 2px solid var(--red); background: none; color: var(--red) }
 
 @media (max-width: 600px) {
-  footer { grid-template-columns: 1fr auto; column-gap: 0.25rem }
+  footer { grid-template-columns: 1fr auto; grid-auto-flow: dense; column-gap: 0.25rem }
   .verdict { font-size: 1.15rem }
-  .tally { font-size: 0.75rem }
-  button { grid-area: 1 / 2 / 3 / 3; font-size: 0.9rem }
+  .tally { grid-column: 1; font-size: 0.75rem }
+  .note-leak { grid-area: span 2 / 2; font-size: 0.9rem }
 }
