@@ -504,9 +504,9 @@ pub fn Sheet.apply(edit self, step: Step, now: Moment) -> Bool {
     }
   }
 
-  // Once a round before the latest has kept a seal, it always does, so a false start can't free it.
+  // A round that has kept a seal goes on keeping it, so a later false start can't free it.
   claim every seal in old @seals {
-    every round_number in 1..old @log.rounds.size {
+    every round_number in 1..=rounds_kept {
       if seal.is_kept_by(round_number) {
         any kept in @seals { kept.name == seal.name and kept.is_kept_by(round_number) }
       }
