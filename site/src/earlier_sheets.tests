@@ -1,7 +1,7 @@
 // Sheets in the form that earlier releases saved. They have to go on opening as they did.
 import test_tabs { BrowserTab, open_tab }
 
-import ./helpers { answer, note_leak_elsewhere, press, shown }
+import ./helpers { answer, note_leak_elsewhere, press, shown, strike_out }
 
 with test_tabs
 
@@ -107,4 +107,12 @@ test "a round that was saved during sealing can turn, and counts from its top at
 
   expect shown(tab, ".walked")
     == "Top down. Seals in place: Fireplace opening, Chimney pot. Left open: Soot door (Wouldn't seal)."
+}
+
+test "a round that was saved during sealing can be struck out" {
+  set_time_limit(120s)
+  tab = open_saved(sample_at_sealing)
+  strike_out(tab)
+  for button in ["Smoke is lit", "Record"] { press(tab, button) }
+  expect shown(tab, ".round") == "Round 1 Warmed for 0:01. Lit Mar 1, 2027, 9:00 AM."
 }
