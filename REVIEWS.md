@@ -1,5 +1,42 @@
 # Reviews
 
+## 2027-01-08, second review, at 04c28ea
+
+**Two bugs, both small.** Neither changes a result or loses data.
+
+### Bugs
+
+1. **The File can't find a sheet by the number that's printed on it.**
+   - Input: from the untouched sample, press Start a blank sheet, which is No. 0002. Add a place, test it, close it and start another blank sheet. In the File, search for `0002`, or for `No. 0002`.
+   - Right answer: that sheet. The customer's copy and the File's own list both give its number as "No. 0002", so that's what a customer will quote.
+   - What it did: "No results", for both. Only `2` finds it. In a File of 1,201 sheets, `0042` found nothing, and `42` filled the first page with other sheets. `No. 1100` found nothing either.
+2. **The Record leaves out a leak's floor when two rooms' names differ only in capitals.**
+   - Input: on a blank sheet, list Hearth on the ground floor, "Back bedroom" on the first and "Back Bedroom" on the second. Clear the first two, record a leak at the third, and close the sheet.
+   - Right answer: "Smoke was seen at: Second floor Back Bedroom." README.md says that the sentences give the floor when places on different floors share a name. To a customer these are one name, and Note a leak ignores capitals too. With both typed alike, the floor is given.
+   - What it did: "Smoke was seen at: Back Bedroom." and "Leak: Back Bedroom." Neither says which. The findings table and the drawing do show the floor.
+
+### What I tried
+
+I read the rules and the views, and drove the released page in Chromium, mostly where the first review hadn't.
+
+- **The File:** 1,201 sheets put into its storage, then searched, sorted, opened, deleted and tested again. It stayed quick. A File that won't open, and storage that's blocked, each gave a warning.
+- **The plan:** moving places by touch and by keyboard, even with a new name half typed. Blank names, a dozen odd times, fast typing with a second tab open, and Japanese input in the middle of a name.
+- **The walk:** Enter held down on Clear, a double tap on Take back, and typing a leak's note as the smoke ran out. With stand-ins for the voice and the screen lock, the warning came after the call, and the lock was let go after the round.
+- **The browser:** dark mode, a phone on its side, 320 by 568, plain HTTP, no network, and leaving mid-walk and coming Back.
+- **The Record:** a second round on the next day, odd characters in the remarks, and a filed sheet with 70 lines of remarks printed on A4 and A5. Nothing was cut off.
+
+I didn't try other browsers, a real phone or audible sound.
+
+### For the owner to decide
+
+I saw each of these. None is a bug by the spec, but each could hurt. The first review's four are still open.
+
+1. **Enter records a leak before its floor is chosen.** In Note a leak, choose Somewhere else, type "Next door attic" and press Enter. The leak is recorded at once on the Ground floor, and neither it nor its floor can ever be changed. Should Enter move on to the floor, or the floor begin unchosen?
+2. **With no signal, a reload loses the page.** An open page works offline, through to filing. But a reload in mid-walk gave the browser's error page, so he had no timer and no list of seals. The sheet was whole once the network came back. Should the page open offline, or README.md name this limit?
+3. **A seal's times have no date.** With round 1 in the afternoon and round 2 the next morning, the Record says "Fitted 3:16 PM, removed 9:17 AM." That reads as backwards, or as a flue left sealed overnight, though the seals came out after each round. Should it give the dates, or each fitting?
+4. **Two saves at once can lose a leak** (in README's Limits). Of two leaks recorded in two tabs within a millisecond, one was lost with no message. From 5 milliseconds apart, both were kept. With a spare tab open and a leak recorded just as the smoke ran out, none was lost in 30 tries, so one sweep is unlikely to meet this. Is the limit acceptable?
+5. **When storage is full, its notice covers Note a leak** at 390 by 800, with Dismiss where that button was. One press clears it. Should it sit above the foot of the sheet?
+
 ## 2027-01-08, at c410f79
 
 **No bug found.**
