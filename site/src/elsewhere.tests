@@ -2,7 +2,8 @@
 import test_tabs { css, open_tab, wait }
 
 import ./helpers {
-  answer, describe_place, note_leak_elsewhere, open_at_walk, press, shown, unseal_and_close,
+  answer, ask_elsewhere, describe_place, enter, note_leak_elsewhere, open_at_walk, press, shown,
+  unseal_and_close,
 }
 
 with test_tabs
@@ -103,4 +104,26 @@ test "two tabs that name the same new place list it once, and keep both leaks" {
   expect shown(tab, ".tally") == "1 of 8 checked"
   press(tab, "Record")
   expect shown(tab, ".leak .typed") == "Leak: Porch. | Leak: Porch."
+}
+
+test "Enter doesn't record a leak next door until he has chosen its floor" {
+  set_time_limit(120s)
+  tab = open_tab("/")
+  ask_elsewhere(tab)
+  enter(tab, "Name of the place", "Next door attic")
+  expect shown(tab, ".verdict, .tally") == "Incomplete | 0 of 7 checked"
+  expect tab.value("Name of the place") == "Next door attic"
+  expect tab.is_focused("Floor of the place") and tab.is_disabled("Record leak")
+  tab.type("Floor of the place", "Loft")
+  press(tab, "Record leak")
+  expect shown(tab, ".verdict") == "Failed" and tab.value("Floor of Next door attic") == "loft"
+  ask_elsewhere(tab)
+  expect tab.value("Floor of the place") == ""
+  tab.type("Floor of the place", "Ground floor")
+  enter(tab, "Name of the place", "Scullery")
+  press(tab, "Record")
+  expect tab.texts(css("tr", showing: "Smoke seen")) == [
+    "Scullery Ground floor Smoke seen Outside a timed round",
+    "Next door attic Loft Smoke seen Outside a timed round",
+  ]
 }

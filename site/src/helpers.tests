@@ -77,9 +77,13 @@ pub fn note_leak(tab: BrowserTab, place: Str) {
   press(tab, "Record leak")
 }
 
-pub fn describe_place(tab: BrowserTab, name: Str, floor: Str) {
+pub fn ask_elsewhere(tab: BrowserTab) {
   press(tab, "Note a leak")
   tab.type(css("dialog select"), "Somewhere else")
+}
+
+pub fn describe_place(tab: BrowserTab, name: Str, floor: Str) {
+  ask_elsewhere(tab)
   tab.type("Name of the place", name)
   tab.type("Floor of the place", floor)
 }
