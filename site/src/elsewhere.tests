@@ -127,3 +127,61 @@ test "Enter doesn't record a leak next door until he has chosen its floor" {
     "Next door attic Loft Smoke seen Outside a timed round",
   ]
 }
+
+type Entry = name(Text) | floor(Text)
+
+// Each visit to the dialog follows one that was recorded or canceled, and may have left something.
+const visits: List<List<Entry>> = [
+  [:name("Porch")],
+  [:floor("Loft")],
+  [:name("Shed")],
+  [:name("Vault"), :floor("Cellar")],
+  [:name("Annex")],
+  [],
+  [:floor("Ground floor"), :name("Lobby")],
+  [:floor("Loft"), :name("Eaves"), :floor("Choose a floor")],
+  [:floor("Loft"), :name("Study"), :floor("First floor")],
+]
+
+test "however it's sent, a leak is recorded at just the name and floor that he gave, or waits" {
+  set_time_limit(120s)
+  sender = each("Name of the place", "Where exactly (optional)", "Record leak")
+  tab = open_tab("/")
+  for entries in visits {
+    ask_elsewhere(tab)
+    var name = "", floor = "Choose a floor"
+    for entry in entries {
+      match entry {
+        :name(typed) => {
+          name = typed
+          tab.type("Name of the place", typed)
+        }
+        :floor(chosen) => {
+          floor = chosen
+          tab.type("Floor of the place", chosen)
+        }
+      }
+    }
+
+    if sender != "Record leak" {
+      tab.press_in(sender, "enter")
+    } else if tab.is_enabled(sender) {
+      press(tab, sender)
+    }
+
+    is_waiting = name == "" or floor == "Choose a floor"
+    expect tab.is_visible("Where did you see smoke?") == is_waiting
+    if is_waiting {
+      expect tab.value("Name of the place") == name and tab.is_disabled("Record leak")
+      if floor == "Choose a floor" and sender != "Record leak" {
+        expect tab.is_focused("Floor of the place")
+      }
+
+      press(tab, "Cancel")
+    }
+  }
+
+  press(tab, "Record")
+  expect tab.texts(css("tr:has(.smoke) td:first-child"))
+    == ["Vault Cellar", "Lobby Ground floor", "Study First floor"]
+}
