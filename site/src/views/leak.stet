@@ -16,19 +16,19 @@ const elsewhere = "elsewhere"
 var is_asking = false
 var choice = ""  // This is a listed place's id, or `elsewhere`, or empty until he has chosen.
 var name = ""
-var floor = Floor.ground
+var floor: Floor? = none
 var note = ""
 
 // This is none until he has said where the leak is.
-live step: Step? = if @choice == elsewhere and not @name.is_blank() {
-  :leak_elsewhere(unicode.trim(@name), @floor, @note.trim())
+live step: Step? = if @choice == elsewhere and not @name.is_blank() and @floor is some(floor) {
+  :leak_elsewhere(unicode.trim(@name), floor, @note.trim())
 } else {
   @choice.to_int().map(id => Step.mark(id, :smoke, @note.trim()))
 }
 
 pub fn ask(about: Int?) {
   @choice = about.map(id => "{id}") else ""
-  (@is_asking, @name, @floor, @note) = (true, "", :ground, "")
+  (@is_asking, @name, @floor, @note) = (true, "", none, "")
 }
 
 // A usual spot takes the place of another, but never of the sweep's own words.
@@ -37,6 +37,14 @@ fn pick(spot: Str) {
     @note = spot
   } else if not @note.contains(spot) {
     @note = "{@note.trim()}, {spot}"
+  }
+}
+
+// Enter can't send the form while Record leak is disabled, so it takes him to the missing floor.
+fn go_to_floor_on_enter(event: KeyEvent) {
+  if event.key == "Enter" and @choice == elsewhere and @floor is none {
+    event.prevent_default()
+    Window.focus("leak-floor")
   }
 }
 
@@ -72,16 +80,19 @@ pub view LeakDialog() {
       if @choice == elsewhere {
         <label>
           <span class="caption">"Name of the place"</span>
-          <input autocomplete="off" value={edit @name}/>
+          <input autocomplete="off" value={edit @name} on.keydown={go_to_floor_on_enter(event)}/>
         </label>
         <label>
           <span class="caption">"Floor of the place"</span>
-          <select value={edit @floor}><FloorOptions/></select>
+          <select id="leak-floor" value={edit @floor}>
+            <option value="">"Choose a floor"</option>
+            <FloorOptions/>
+          </select>
         </label>
       }
       <label>
         <span class="caption">"Where exactly (optional)"</span>
-        <input autocomplete="off" value={edit @note}/>
+        <input autocomplete="off" value={edit @note} on.keydown={go_to_floor_on_enter(event)}/>
       </label>
       <div class="row">
         for spot in usual_spots {
