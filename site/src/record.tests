@@ -1,13 +1,15 @@
-import test_tabs { css, wait }
+import test_tabs { css, open_tab, wait }
 
 import ./helpers {
-  answer, end_round_early, note_leak, open_at_walk, open_at_walk_of, press, shown, unseal_and_close,
-  walk_again,
+  answer, end_round_early, note_leak, note_leak_elsewhere, open_at_walk, open_at_walk_of, press,
+  shown, unseal_and_close, walk_again,
 }
 
 with test_tabs
 
 const draft = "Draft. This sheet hasn't been closed, so it isn't a record yet."
+const advice = "Don't use this flue until it has been repaired and tested again."
+const not_checked = "Not checked while there was smoke to see:"
 
 test "the customer's copy tells what happened, and when" {
   set_time_limit(120s)
@@ -97,4 +99,29 @@ test "the record says which of two Bedrooms leaked, and which was missed" {
   expect shown(tab, ".leak").starts_with("Leak: First floor Bedroom (Skirting).")
   expect shown(tab, ".reason").starts_with("Smoke was seen at: First floor Bedroom. Don't")
   expect shown(tab, ".reason").ends_with("smoke to see: Hearth, Second floor Bedroom.")
+}
+
+test "the record tells Back bedroom from Back Bedroom, and keeps each one's spelling" {
+  set_time_limit(120s)
+  tab = open_at_walk_of([
+    ("Hearth", "Ground floor"), ("Back bedroom", "First floor"), ("Back Bedroom", "Second floor"),
+  ])
+  answer(tab, "cn")
+  for button in ["Smoke seen", "Record leak", "Finish the round"] { press(tab, button) }
+  unseal_and_close(tab)
+  for way in [["Record"][..], ["File", "Start a blank sheet", "File", "No. 0002"][..]] {
+    for button in way { press(tab, button) }
+    expect shown(tab, ".reason")
+      == "Smoke was seen at: Second floor Back Bedroom. {advice} {not_checked} First floor Back bedroom."
+    expect shown(tab, ".leak .typed") == "Leak: Second floor Back Bedroom."
+  }
+}
+
+test "a leak at a nursery on another floor gives both their floors" {
+  tab = open_tab("/")
+  note_leak_elsewhere(tab, "nursery", "First floor")
+  press(tab, "Record")
+  missed = "Parlour hearth, Hall cupboard, Drawing room, Main bedroom, Linen press, Third floor Nursery, Stack in the loft"
+  expect shown(tab, ".reason")
+    == "Smoke was seen at: First floor nursery. {advice} {not_checked} {missed}."
 }
