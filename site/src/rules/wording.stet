@@ -61,6 +61,14 @@ fn grounds(form: Sheet) -> Text {
 
 // A name that's listed on more than one floor, as Bedroom may be, is given with its floor.
 pub fn full_name(rooms: House, place: Place) -> Text {
+  // The customer is never left to guess the floor, if Note a leak would take this name for a place
+  // on another.
+  claim every other in rooms.places {
+    if other.floor != place.floor and other.matches(place.name, other.floor) {
+      result == "{place.floor.label} {place.name}"
+    }
+  }
+
   is_shared = rooms.places.any(other => other.name == place.name and other.floor != place.floor)
   if is_shared { "{place.floor.label} {place.name}" } else { place.name }
 }
