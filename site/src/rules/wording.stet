@@ -1,4 +1,6 @@
 // The sentences that depend on the state of a sheet.
+import unicode
+
 import ./house { House, Place }
 import ./logbook { Logbook, Mark }
 import ./pace { clock_text }
@@ -69,7 +71,9 @@ pub fn full_name(rooms: House, place: Place) -> Text {
     }
   }
 
-  is_shared = rooms.places.any(other => other.name == place.name and other.floor != place.floor)
+  key = unicode.name_key(place.name)
+  is_shared =
+    rooms.places.any(other => other.floor != place.floor and unicode.name_key(other.name) == key)
   if is_shared { "{place.floor.label} {place.name}" } else { place.name }
 }
 
