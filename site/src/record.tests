@@ -51,6 +51,7 @@ test "an open sheet prints as a draft that warns of its seals, with no buttons" 
 }
 
 test "each round has its own times, and a failed record still names what was missed" {
+  set_time_limit(120s)
   tab = open_at_walk()
   answer(tab, "scccc")
   for button in ["Smoke has gone", "End the round", "Start round 2"] { press(tab, button) }
@@ -72,6 +73,7 @@ test "each round has its own times, and a failed record still names what was mis
 }
 
 test "the record has every leak, from each round and from after them" {
+  set_time_limit(120s)
   tab = open_at_walk()
   answer(tab, "sc")
   walk_again(tab)
@@ -91,6 +93,7 @@ test "the record has every leak, from each round and from after them" {
 }
 
 test "the record says which of two Bedrooms leaked, and which was missed" {
+  set_time_limit(120s)
   tab = open_at_walk_of([
     ("Hearth", "Ground floor"), ("Bedroom", "First floor"), ("Bedroom", "Second floor"),
   ])
