@@ -181,3 +181,19 @@ test "a question about a lighting that's been struck out never counts for the ne
 
   expect tab.stored(:unsent, "sheet") == second
 }
+
+test "a record of smoke that was seen in a false start doesn't say that none was lit" {
+  set_time_limit(120s)
+  tab = open_tab("/")
+  expect on_record(tab, "[aria-label=Smoke] p") == "No timed round was run."
+  for button in ["Start warming", "It's warm enough", "Smoke is lit"] { press(tab, button) }
+  note_leak(tab, "Nursery, Third floor")
+  strike_out(tab)
+  for button in ["Go back", "Close the sheet", "Close it"] { press(tab, button) }
+  for way in [["Record"][..], ["File", "Start a blank sheet", "File", "No. 0001"][..]] {
+    for button in way { press(tab, button) }
+    expect shown(tab, ".stamp, [aria-label=Smoke] p") == "Failed | No timed round was run."
+    expect shown(tab, ".reason").starts_with("Smoke was seen at: Nursery. ")
+    expect not shown(tab, ".record").lower_ascii().contains("no smoke")
+  }
+}
