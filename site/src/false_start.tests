@@ -197,3 +197,22 @@ test "a record of smoke that was seen in a false start doesn't say that none was
     expect not shown(tab, ".record").lower_ascii().contains("no smoke")
   }
 }
+
+// A struck lighting leaves nothing on the sheet, so the Record can speak only of rounds.
+test "whatever was lit and struck out, the Record's Smoke lists the rounds or says that none was run" {
+  set_time_limit(120s)
+  has_leak = each(false, true)
+  tab = open_tab("/")
+  for button in ["Start warming", "It's warm enough"] { press(tab, button) }
+  for rounds in 0..=1 {
+    before = on_record(tab, "[aria-label=Smoke] p")
+    expect (before == "No timed round was run.") == (rounds == 0)
+    press(tab, "Smoke is lit")
+    if has_leak { note_leak(tab, "Nursery, Third floor") }
+    strike_out(tab)
+    expect on_record(tab, "[aria-label=Smoke] p") == before
+    press(tab, "Smoke is lit")
+    end_round_early(tab)
+    for button in ["Start round {rounds + 2}", "It's warm enough"] { press(tab, button) }
+  }
+}
