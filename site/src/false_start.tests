@@ -19,7 +19,7 @@ fn on_record(tab: BrowserTab, selector: Str) -> Text {
 
 fn expect_unlit(tab: BrowserTab) {
   expect tab.is_enabled("Smoke is lit") and not tab.is_visible("False start")
-  expect on_record(tab, "[aria-label=Smoke] p") == "No smoke was lit."
+  expect on_record(tab, "[aria-label=Smoke] p") == "No timed round was run."
 }
 
 test "a false start leaves no round, and the next lighting has its warming and all of the smoke" {

@@ -54,7 +54,7 @@ view Fact(label: Str, text: Str) {
 
 view Rounds(form: Sheet) {
   <Part title="Smoke">
-    if form.log.rounds.is_empty() { <p>"No smoke was lit."</p> }
+    if form.log.rounds.is_empty() { <p>"No timed round was run."</p> }
     for at, round in form.log.rounds key at {
       <p class="round">
         <span class="typed">"Round {at + 1} "</span>
