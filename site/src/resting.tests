@@ -1,14 +1,13 @@
 // The moment after a press on the walk, in which a second tap mustn't count.
-import test_tabs { BrowserTab, css, open_tab, wait }
+import test_tabs { BrowserTab, css, wait }
 
-import ./helpers { fit_all, press, shown }
+import ./helpers { fit_all, open_at_sealing, press, shown }
 
 with test_tabs
 
 fn open_sealed_on_a_phone() -> BrowserTab {
-  tab = open_tab("/")
+  tab = open_at_sealing()
   tab.resize(360, 640)
-  for button in ["Start warming", "It's warm enough", "Smoke is lit"] { press(tab, button) }
   fit_all(tab)
   tab
 }
@@ -55,5 +54,32 @@ test "Note a leak opens straight after any press on the walk" {
     expect tab.is_visible("Where did you see smoke?")
     wait(1s)
     press(tab, "Cancel")
+  }
+}
+
+const answers: List<Text> = ["Clear", "No access", "Leave till last"]
+
+// These go by the keyboard, since Stet drops none of its presses.
+test "after any press that calls a stop, no answer counts for 0.8 seconds, and then each does" {
+  set_time_limit(120s)
+  tab = open_at_sealing()
+  fit_all(tab)
+  for button in ["Start the walk"] + answers + answers.reversed() {
+    before = shown(tab, ".called")
+    tab.press_in(button, "enter")
+    expect shown(tab, ".called") != before
+    after = tab.stored(:unsent, "sheet")
+    for pause in [0s, 0.15s, 0.6s] {
+      wait(pause)
+      for again in answers {
+        tab.press_in(again, "enter")
+        expect tab.stored(:unsent, "sheet") == after
+      }
+
+      // Turning to another copy and back doesn't cut the rest short.
+      for copy_name in ["Record", "Sheet"] { tab.click(copy_name) }
+    }
+
+    wait(0.1s)
   }
 }
