@@ -3,6 +3,7 @@ import icons { Icon }
 
 import ../desk
 import ./leak
+import ./walk
 
 pub view ResultBar() {
   verdict = desk.form.verdict()
@@ -11,7 +12,7 @@ pub view ResultBar() {
 
   <footer>
     if desk.form.allows(:start_walk) {
-      <button class="primary large start-walk" on.click={desk.write(:start_walk)}>
+      <button class="primary large start-walk" on.click={walk.start()}>
         "Start the walk"
       </button>
     }

@@ -5,11 +5,31 @@ import ../desk
 import ../rules/house { Place }
 import ../rules/logbook { Finding }
 import ../rules/route
+import ../rules/sheet { Step }
 import ../rules/wording
 import ./leak
 import ./paper { Part }
 import ./smoke_gone
 import ./timer { SmokeTimer }
+
+// The answers rest for a moment after a press that calls a stop, or a double tap would answer that
+// stop unseen.
+action rest() {
+  restart if running
+
+  await sleep(800ms)
+}
+
+pub fn start() {
+  desk.write(:start_walk)
+  rest()
+}
+
+fn answer(step: Step) {
+  if rest.running { return }
+  desk.write(step)
+  rest()
+}
 
 pub view Walk() {
   <Part title="Round {desk.form.log.rounds.size}">
@@ -25,13 +45,7 @@ pub view Walk() {
 }
 
 view Call(place: Place) {
-  // The boxes rest for a moment after a tick, or a double tap would clear the next room unseen.
-  action tick(finding: Finding) {
-    skip if running
-
-    desk.write(:mark(place.id, finding, ""))
-    await sleep(800ms)
-  }
+  fn tick(finding: Finding) { answer(:mark(place.id, finding, "")) }
 
   next = route.stops(desk.form).get(1)
 
@@ -43,7 +57,7 @@ view Call(place: Place) {
       {place.name}
     </p>
   </div>
-  <div class="findings" class.resting={tick.running}>
+  <div class="findings" class.resting={rest.running}>
     <button class="plain clear" on.click={tick(:clear)}>
       <Icon name={icons.check}/>{Finding.clear.label}
     </button>
@@ -58,7 +72,7 @@ view Call(place: Place) {
     <p class="hint next">
       if next is some(after) { "Then: {after.name}" } else { "This is the last stop." }
     </p>
-    <button class="end" disabled={next is none} on.click={desk.write(:put_off(place.id))}>
+    <button class="end" class.resting={rest.running} disabled={next is none} on.click={answer(:put_off(place.id))}>
       "Leave till last"
     </button>
     <button on.click={smoke_gone.ask()}>"Smoke has gone"</button>
