@@ -1,8 +1,8 @@
 import test_tabs { css, open_tab, wait }
 
 import ./helpers {
-  answer, end_round_early, note_leak, note_leak_elsewhere, open_at_walk, open_at_walk_of, press,
-  shown, unseal_and_close, walk_again,
+  answer, end_round_early, fit_all, note_leak, note_leak_elsewhere, open_at_walk, open_at_walk_of,
+  press, shown, unseal_and_close, walk_again,
 }
 
 with test_tabs
@@ -10,6 +10,7 @@ with test_tabs
 const draft = "Draft. This sheet hasn't been closed, so it isn't a record yet."
 const advice = "Don't use this flue until it has been repaired and tested again."
 const not_checked = "Not checked while there was smoke to see:"
+const sample_seals = ["Fireplace opening", "Chimney pot", "Soot door"]
 
 test "the customer's copy tells what happened, and when" {
   set_time_limit(120s)
@@ -127,4 +128,27 @@ test "a leak at a nursery on another floor gives both their floors" {
   missed = "Parlour hearth, Hall cupboard, Drawing room, Main bedroom, Linen press, Third floor Nursery, Stack in the loft"
   expect shown(tab, ".reason")
     == "Smoke was seen at: First floor nursery. {advice} {not_checked} {missed}."
+}
+
+test "seals that were used on two days are recorded with both dates" {
+  set_time_limit(120s)
+  tab = open_tab("/")
+  wait(6h)
+  for button in ["Start warming", "It's warm enough", "Smoke is lit"] { press(tab, button) }
+  fit_all(tab)
+  for button in ["Start the walk", "Clear"] { press(tab, button) }
+  end_round_early(tab)
+  for seal in sample_seals { press(tab, "{seal} removed") }
+  wait(18h)
+  for button in ["Start round 2", "It's warm enough", "Smoke is lit"] { press(tab, button) }
+  fit_all(tab)
+  press(tab, "Start the walk")
+  answer(tab, "cccccc")
+  for button in ["Finish the round", "Soot door removed"] { press(tab, button) }
+  unseal_and_close(tab)
+  times = "First fitted Mar 1, 2027, 3:00 PM, last removed Mar 2, 2027, 9:00 AM."
+  for way in [["Record"][..], ["File", "Start a blank sheet", "File", "No. 0001"][..]] {
+    for button in way { press(tab, button) }
+    expect tab.texts(css(".sealed")) == sample_seals.map(seal => "{seal} {times}")
+  }
 }
