@@ -152,3 +152,25 @@ test "seals that were used on two days are recorded with both dates" {
     expect tab.texts(css(".sealed")) == sample_seals.map(seal => "{seal} {times}")
   }
 }
+
+test "every time of day on the record has its own date, however long the job takes" {
+  set_time_limit(120s)
+  (pause, later) =
+    each((5m, "Mar 1, 2027, 9:05"), (24h, "Mar 2, 2027, 9:00"), (24h * 366, "Mar 1, 2028, 9:00"))
+  tab = open_at_walk()
+  answer(tab, "s")
+  end_round_early(tab)
+  wait(pause)
+  note_leak(tab, "Nursery, Third floor")
+  unseal_and_close(tab)
+  press(tab, "Record")
+  words = shown(tab, ".record").split(' ').list()
+  var stamps = List<Text>()
+  for at, word in words {
+    if word.starts_with("AM") or word.starts_with("PM") { stamps.push(words[at - 4..at].join(" ")) }
+  }
+
+  // These are the two leaks, the lighting, each seal's two times and the closing.
+  first = "Mar 1, 2027, 9:00"
+  expect stamps == [first, later, first, first, later, first, later, later]
+}
