@@ -38,8 +38,8 @@ test "the customer's copy tells what happened, and when" {
   ]
   expect shown(tab, ".round")
     == "Round 1 Warmed for 0:01. Lit Mar 1, 2027, 9:00 AM, and timed for 2:30."
-  expect shown(tab, ".sealed")
-    == "Fireplace opening Fitted 9:00 AM, removed 9:05 AM. | Chimney pot Fitted 9:00 AM, removed 9:05 AM."
+  times = "First fitted Mar 1, 2027, 9:00 AM, last removed Mar 1, 2027, 9:05 AM."
+  expect shown(tab, ".sealed") == "Fireplace opening {times} | Chimney pot {times}"
 }
 
 test "an open sheet prints as a draft that warns of its seals, with no buttons" {

@@ -76,7 +76,7 @@ view SealRecord(form: Sheet) {
       <p class="sealed">
         <span class="typed">"{seal.name} "</span>
         if seal.state is :removed(fitted_at, at) {
-          "Fitted {locale.moment_time(fitted_at)}, removed {locale.moment_time(at)}."
+          "First fitted {locale.date_time(fitted_at)}, last removed {locale.date_time(at)}."
         } else {
           <strong>"Still in place. Don't light a fire."</strong>
         }
