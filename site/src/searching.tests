@@ -1,0 +1,41 @@
+// Finding a sheet in the File.
+import json
+import test_tabs { BrowserTab, css, open_tab, wait }
+
+import ./helpers { press }
+import ./rules/pad
+import ./rules/sheet { Sheet }
+
+with test_tabs
+
+fn closed(take form: Sheet) -> Sheet {
+  expect form.apply(:close, Clock.now())
+  form
+}
+
+fn open_file_of(forms: [Sheet]) -> BrowserTab {
+  tab = open_tab("/")
+  for form in forms {
+    tab.store_file("filed/{form.number}-1", json.encode(form).bytes)
+  }
+
+  tab.reload()
+  press(tab, "File")
+  tab
+}
+
+fn search(tab: BrowserTab, text: Str) -> List<Text> {
+  tab.type("Search the file", text)
+  wait(1s)
+  tab.texts(css("tbody button"))
+}
+
+test "a sheet is found by the number that's printed on it, and the numbers stay in order" {
+  set_time_limit(120s)
+  tab = open_file_of(List.filled_by(11, i => closed(pad.blank(i + 2, []))))
+  for text in ["0002", "No. 0002", "no. 0002"] { expect search(tab, text) == ["No. 0002"] }
+  expect search(tab, "0012") == ["No. 0012"]
+  expect search(tab, "0013").is_empty()
+  expect search(tab, "")
+    == ["12", "11", "10", "09", "08", "07", "06", "05", "04", "03", "02"].map(it => "No. 00{it}")
+}
