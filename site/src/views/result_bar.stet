@@ -12,9 +12,7 @@ pub view ResultBar() {
 
   <footer>
     if desk.form.allows(:start_walk) {
-      <button class="primary large start-walk" on.click={walk.start()}>
-        "Start the walk"
-      </button>
+      <button class="primary large start-walk" on.click={walk.start()}>"Start the walk"</button>
     }
     <p class="verdict {verdict.name}" role="status">{verdict.label}</p>
     <p class="typed tally">

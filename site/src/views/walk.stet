@@ -72,7 +72,12 @@ view Call(place: Place) {
     <p class="hint next">
       if next is some(after) { "Then: {after.name}" } else { "This is the last stop." }
     </p>
-    <button class="end" class.resting={rest.running} disabled={next is none} on.click={answer(:put_off(place.id))}>
+    <button
+      class="end"
+      class.resting={rest.running}
+      disabled={next is none}
+      on.click={answer(:put_off(place.id))}
+    >
       "Leave till last"
     </button>
     <button on.click={smoke_gone.ask()}>"Smoke has gone"</button>
