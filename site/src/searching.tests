@@ -39,3 +39,26 @@ test "a sheet is found by the number that's printed on it, and the numbers stay 
   expect search(tab, "")
     == ["12", "11", "10", "09", "08", "07", "06", "05", "04", "03", "02"].map(it => "No. 00{it}")
 }
+
+test "a sheet is found by anything that its row shows, however long its number is" {
+  set_time_limit(120s)
+  numbers = [123456, 10002, 9999, 1100, 999, 42, 7]
+  tab = open_file_of(numbers.map(number => closed(pad.sample(number))))
+  serials = search(tab, "")
+  expect serials
+    == ["123456", "10002", "9999", "1100", "0999", "0042", "0007"].map(it => "No. {it}")
+  for at, number in numbers {
+    for text in ["{number}", number.with_commas()] { expect search(tab, text).has(serials[at]) }
+  }
+
+  for serial in serials {
+    for text in [serial, serial.upper_ascii(), serial.replace("No. ", "")] {
+      expect search(tab, text) == [serial]
+    }
+  }
+
+  expect search(tab, "No. 0042") == ["No. 0042"]
+  cells = tab.texts(css("tbody td"))
+  expect cells.size == 5
+  for text in cells + [cells.join(" ")] { expect search(tab, text).has("No. 0042") }
+}
