@@ -14,6 +14,7 @@ import ./paper { Paper, Part, serial }
 pub data Card {
   key: Text,
   number: Int,
+  serial: Text,  // This is the number as it's printed. The list sorts by `number`.
   address: Text,
   customer: Text,
   closed: Moment?,
@@ -28,6 +29,7 @@ fn card(key: Str, form: Sheet) -> Card {
   Card {
     key,
     number: form.number,
+    serial: serial(form.number),
     address: job.address,
     customer: job.customer,
     closed,
@@ -79,7 +81,7 @@ view NewSheet() {
 view Index(on.open: Text) {
   live cards = cabinet.sheets.map((key, form) => card(key, form))
   live columns = [
-    data_table.column("number", "Number", width: 120),
+    data_table.column("number", "Number", width: 120, also_shows: ["serial"]),
     data_table.column("address", "Address", cell_class: "wrap"),
     data_table.column("customer", "Customer", cell_class: "wrap"),
     data_table.column("closed", "Closed"),
@@ -110,7 +112,7 @@ view Index(on.open: Text) {
     >
       view cell(row, field) {
         match field {
-          "number" => <button on.click={on.open(row.key)}>{serial(row.number)}</button>
+          "number" => <button on.click={on.open(row.key)}>{row.serial}</button>
           "closed" => if row.closed is some(at) { {locale.moment_date(at)} }
           "verdict" => <strong class="finding {row.verdict.name}">{row.verdict.label}</strong>
           else => <span class="typed">{@listing.cell_text(row, field)}</span>
