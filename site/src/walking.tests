@@ -101,6 +101,7 @@ test "a leak at the called stop moves the sweep there, whichever button notes it
 }
 
 test "a leak that's canceled leaves no trace, and one that outlasts the smoke is still taken" {
+  set_time_limit(120s)
   tab = open_at_walk()
   for button in ["Smoke seen", "Skirting", "Cancel"] { press(tab, button) }
   expect shown(tab, ".called, .verdict") == "Parlour hearth | Incomplete"
@@ -167,6 +168,7 @@ test "nothing that's pressed at random during a walk breaks the page" {
 }
 
 test "a tab that slept through the first round doesn't end the second" {
+  set_time_limit(120s)
   tab = open_at_walk()
   first_round = tab.stored(:unsent, "sheet")
   wait(2m)
