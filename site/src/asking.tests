@@ -2,7 +2,8 @@
 import test_tabs { open_tab, wait }
 
 import ./helpers {
-  answer, fall_behind, fit_all, note_leak, open_at_sealing, open_at_walk, press, shown, walk_again,
+  answer, end_round_early, fall_behind, fit_all, note_leak, open_at_sealing, open_at_walk, press,
+  shown, walk_again, warm_and_light,
 }
 
 with test_tabs
@@ -47,13 +48,9 @@ test "a yes doesn't take back a Clear that another tab has won in a later round"
   answer(tab, "ccccccc")
   for button in ["Finish the round", "Take back Nursery"] { press(tab, button) }
   other = open_tab("/")
-  for button in [
-    "Take back Nursery", "Take it back", "Start round 2", "It's warm enough", "Smoke is lit",
-    "Start the walk", "Clear", "Finish the round",
-  ] {
-    press(other, button)
-  }
-
+  for button in ["Take back Nursery", "Take it back"] { press(other, button) }
+  warm_and_light(other, round: 2)
+  for button in ["Start the walk", "Clear", "Finish the round"] { press(other, button) }
   press(tab, "Take it back")
   expect shown(tab, ".stamp") == "Passed"
   expect tab.is_visible("That wasn't done, as the sheet has changed since you asked.")
@@ -75,12 +72,8 @@ test "Smoke has gone asks while the timer runs on, and the question goes with th
   expect tab.is_visible(question)
   wait(54s)
   expect not tab.is_visible(question)
-  for button in [
-    "Start round 2", "It's warm enough", "Smoke is lit", "Start the walk", "Smoke has gone",
-  ] {
-    press(tab, button)
-  }
-
+  warm_and_light(tab, round: 2)
+  for button in ["Start the walk", "Smoke has gone"] { press(tab, button) }
   tab.click("End the round")
   expect tab.is_visible("Start round 3")
 }
@@ -94,10 +87,8 @@ test "Smoke has gone asks during sealing too, unless no stops are left" {
   fit_all(tab)
   press(tab, "Start the walk")
   answer(tab, "cccccnc")
-  for button in ["Finish the round", "Start round 2", "It's warm enough", "Smoke is lit"] {
-    press(tab, button)
-  }
-
+  press(tab, "Finish the round")
+  warm_and_light(tab, round: 2)
   note_leak(tab, "Nursery, Third floor")
   press(tab, "Smoke has gone")
   expect shown(tab, ".stamp") == "Failed" and not tab.is_visible(question)
@@ -115,6 +106,6 @@ test "another tab's tick leaves the question open, but a yes never ends its late
   expect not tab.is_visible(question)
   other.close()
   fall_behind(tab, first_round)
-  for button in ["Smoke has gone", "End the round"] { press(tab, button) }
+  end_round_early(tab)
   expect tab.is_visible("Round 2") and shown(tab, ".called") == "Hall cupboard"
 }

@@ -1,8 +1,8 @@
 import test_tabs { css, open_tab, wait }
 
 import ./helpers {
-  answer, end_round_early, note_leak, open_at_sealing, open_at_walk, press, shown, unseal_and_close,
-  walk_again,
+  add_place, answer, end_round_early, note_leak, open_at_sealing, open_at_walk, press, shown,
+  unseal, unseal_and_close, walk_again, warm_and_light,
 }
 
 with test_tabs
@@ -63,8 +63,7 @@ test "a place that's added after a pass has to be checked too" {
   press(tab, "Finish the round")
   expect shown(tab, ".stamp") == "Passed"
   press(tab, css("summary"))
-  tab.type("New place", "Priest hole")
-  press(tab, "Add place")
+  add_place(tab, "Priest hole")
   expect shown(tab, ".stamp, .missed li") == "Incomplete | Priest hole Ground floor, not reached"
 }
 
@@ -83,24 +82,19 @@ test "the sheet closes only when every fitted seal is out" {
 
 test "a seal that goes back in for round 2 has to come out again" {
   tab = open_at_walk()
-  for button in [
-    "Smoke has gone", "End the round", "Fireplace opening removed", "Chimney pot removed",
-    "Start round 2", "It's warm enough", "Smoke is lit",
-  ] {
-    press(tab, button)
-  }
-
+  end_round_early(tab)
+  unseal(tab)
+  warm_and_light(tab, round: 2)
   expect tab.is_disabled("Start the walk")
   for button in [
     "Fireplace opening left open: Not needed",
     "Chimney pot removed",
     "Start the walk",
-    "Smoke has gone",
-    "End the round",
   ] {
     press(tab, button)
   }
 
+  end_round_early(tab)
   expect tab.is_disabled("Close the sheet") and shown(tab, ".still-in").ends_with(": Chimney pot.")
   press(tab, "Chimney pot removed")
   expect tab.is_enabled("Close the sheet")
@@ -120,15 +114,9 @@ test "a leak that's seen on the way out fails a sheet that was closed as passed"
 test "a sheet that he agreed to close as passed isn't closed as incomplete" {
   tab = open_at_walk()
   answer(tab, "ccccccc")
-  for button in [
-    "Finish the round",
-    "Fireplace opening removed",
-    "Chimney pot removed",
-    "Close the sheet",
-  ] {
-    press(tab, button)
-  }
-
+  press(tab, "Finish the round")
+  unseal(tab)
+  press(tab, "Close the sheet")
   other = open_tab("/")
   for button in ["Take back Nursery", "Take it back"] { press(other, button) }
   expect tab.is_visible("Close this sheet as passed?")

@@ -2,8 +2,8 @@
 import test_tabs { BrowserTab, css, open_tab, wait }
 
 import ./helpers {
-  answer, end_round_early, enter, fall_behind, fit_all, note_leak_elsewhere, open_at_sealing, press,
-  shown,
+  answer, close_sheet, end_round_early, enter, fall_behind, fit_all, note_leak_elsewhere,
+  open_at_sealing, press, shown, warm_and_light,
 }
 
 with test_tabs
@@ -53,16 +53,8 @@ test "Top down calls the stops in reverse, and the next round can go either way"
 test "a leak above the top doesn't move this round's start, but does move the next one's" {
   set_time_limit(120s)
   tab = open_tab("/")
-  for button in [
-    "Remove Stack in the loft",
-    "Top down",
-    "Start warming",
-    "It's warm enough",
-    "Smoke is lit",
-  ] {
-    press(tab, button)
-  }
-
+  for button in ["Remove Stack in the loft", "Top down"] { press(tab, button) }
+  warm_and_light(tab)
   fit_all(tab)
   press(tab, "Start the walk")
   for turn in 0..3 {
@@ -98,6 +90,8 @@ test "the choice stays for the same flue, but not for a blank sheet" {
   note_leak_elsewhere(tab, "Porch", "Ground floor")
   (start, direction) =
     each(("Test this flue again", "Top down"), ("Start a blank sheet", "Hearth up"))
-  for button in ["Top down", "Close the sheet", "Close it", start] { press(tab, button) }
+  press(tab, "Top down")
+  close_sheet(tab)
+  press(tab, start)
   expect chosen(tab) == direction
 }

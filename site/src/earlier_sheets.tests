@@ -1,7 +1,7 @@
 // Sheets in the form that earlier releases saved. They have to go on opening as they did.
 import test_tabs { BrowserTab, open_tab }
 
-import ./helpers { answer, note_leak_elsewhere, press, shown, strike_out }
+import ./helpers { answer, note_leak_elsewhere, press, shown, strike_out, warm_and_light }
 
 with test_tabs
 
@@ -83,7 +83,7 @@ test "a walk that was saved with only one of its seals in goes on, but the next 
   expect shown(tab, ".reason") == "Not checked while there was smoke to see: Stack in the loft."
   press(tab, "Sheet")
   expect shown(tab, ".estimate").contains("take 0:50 of") and not tab.is_visible("Drop Soot door")
-  for button in ["Start round 2", "It's warm enough", "Smoke is lit"] { press(tab, button) }
+  warm_and_light(tab, round: 2)
   expect tab.is_disabled("Start the walk")
     and shown(tab, ".held").ends_with(": Chimney pot, Soot door.")
 }

@@ -2,20 +2,13 @@
 import test_tabs { BrowserTab, css, open_tab, wait }
 
 import ./helpers {
-  answer, end_round_early, fit_all, note_leak, open_at_sealing, press, shown, strike_out,
+  answer, close_sheet, end_round_early, fit_all, note_leak, on_record, open_at_sealing, press,
+  shown, strike_out, warm, warm_and_light,
 }
 
 with test_tabs
 
 const question = "Strike out this lighting?"
-
-// Returns what the customer's copy says in these places, and turns back to the sheet.
-fn on_record(tab: BrowserTab, selector: Str) -> Text {
-  press(tab, "Record")
-  text = shown(tab, selector)
-  press(tab, "Sheet")
-  text
-}
 
 fn expect_unlit(tab: BrowserTab) {
   expect tab.is_enabled("Smoke is lit") and not tab.is_visible("False start")
@@ -102,7 +95,7 @@ test "Go back from round 2 leads to round 1's review, with the Record as it was"
   press(tab, "Finish the round")
   for seal in ["Fireplace opening", "Chimney pot", "Soot door"] { press(tab, "{seal} removed") }
   before = on_record(tab, ".record")
-  for button in ["Start round 2", "It's warm enough", "Smoke is lit"] { press(tab, button) }
+  warm_and_light(tab, round: 2)
   strike_out(tab)
   press(tab, "Go back")
   expect shown(tab, ".missed li")
@@ -110,7 +103,7 @@ test "Go back from round 2 leads to round 1's review, with the Record as it was"
   expect shown(tab, ".estimate").contains("take 1:30 of")
   expect tab.count(css("td button", text: "Take back")) == 7
   expect on_record(tab, ".record") == before
-  for button in ["Start round 2", "It's warm enough", "Smoke is lit"] { press(tab, button) }
+  warm_and_light(tab, round: 2)
   fit_all(tab)
   press(tab, "Start the walk")
   answer(tab, "cc")
@@ -186,10 +179,11 @@ test "a record of smoke that was seen in a false start doesn't say that none was
   set_time_limit(120s)
   tab = open_tab("/")
   expect on_record(tab, "[aria-label=Smoke] p") == "No timed round was run."
-  for button in ["Start warming", "It's warm enough", "Smoke is lit"] { press(tab, button) }
+  warm_and_light(tab)
   note_leak(tab, "Nursery, Third floor")
   strike_out(tab)
-  for button in ["Go back", "Close the sheet", "Close it"] { press(tab, button) }
+  press(tab, "Go back")
+  close_sheet(tab)
   for way in [["Record"][..], ["File", "Start a blank sheet", "File", "No. 0001"][..]] {
     for button in way { press(tab, button) }
     expect shown(tab, ".stamp, [aria-label=Smoke] p") == "Failed | No timed round was run."
@@ -203,7 +197,7 @@ test "whatever was lit and struck out, the Record's Smoke lists the rounds or sa
   set_time_limit(120s)
   has_leak = each(false, true)
   tab = open_tab("/")
-  for button in ["Start warming", "It's warm enough"] { press(tab, button) }
+  warm(tab)
   for rounds in 0..=1 {
     before = on_record(tab, "[aria-label=Smoke] p")
     expect (before == "No timed round was run.") == (rounds == 0)
@@ -213,6 +207,6 @@ test "whatever was lit and struck out, the Record's Smoke lists the rounds or sa
     expect on_record(tab, "[aria-label=Smoke] p") == before
     press(tab, "Smoke is lit")
     end_round_early(tab)
-    for button in ["Start round {rounds + 2}", "It's warm enough"] { press(tab, button) }
+    warm(tab, round: rounds + 2)
   }
 }

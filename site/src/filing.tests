@@ -1,7 +1,8 @@
 import test_tabs { BrowserTab, css, open_tab, wait }
 
 import ./helpers {
-  answer, end_round_early, fall_behind, note_leak, open_at_walk, press, shown, unseal_and_close,
+  add_place, answer, close_sheet, end_round_early, fall_behind, go_to_walk, note_leak, open_at_walk,
+  press, shown, unseal_and_close,
 }
 
 with test_tabs
@@ -10,8 +11,7 @@ with test_tabs
 fn start_leaky_job(tab: BrowserTab, address: Str) {
   press(tab, "Start a blank sheet")
   tab.type("Address", address)
-  tab.type("New place", "Stove")
-  press(tab, "Add place")
+  add_place(tab, "Stove")
   note_leak(tab, "Stove, Ground floor")
 }
 
@@ -39,9 +39,8 @@ test "closed sheets are filed, and can be found, tested again and deleted" {
   for address in ["1 Mill Lane", "2 Kiln Yard"] {
     start_leaky_job(tab, address)
     tab.type("Sweep", "Bert")
-    for button in ["Smoke time: more", "Sealing time: more", "Close the sheet", "Close it"] {
-      press(tab, button)
-    }
+    for button in ["Smoke time: more", "Sealing time: more"] { press(tab, button) }
+    close_sheet(tab)
   }
 
   for button in ["File", "Practise on the sample", "Start a blank sheet"] { press(tab, button) }
@@ -62,7 +61,7 @@ test "closed sheets are filed, and can be found, tested again and deleted" {
 test "a sheet that can't be filed stays in hand, and is filed at the next try" {
   tab = open_tab("/")
   start_leaky_job(tab, "1 Mill Lane")
-  for button in ["Close the sheet", "Close it"] { press(tab, button) }
+  close_sheet(tab)
   tab.set_storage_full(true)
   press(tab, "Start a blank sheet")
   wait(3s)
@@ -109,19 +108,8 @@ test "a tab that slept through a change of sheet doesn't tick a room on the new 
   end_round_early(tab)
   unseal_and_close(tab)
   press(tab, "Start a blank sheet")
-  tab.type("New place", "Stove")
-  for button in [
-    "Add place",
-    "Start warming",
-    "It's warm enough",
-    "Smoke is lit",
-    "Fireplace opening fitted",
-    "Chimney pot fitted",
-    "Start the walk",
-  ] {
-    press(tab, button)
-  }
-
+  add_place(tab, "Stove")
+  go_to_walk(tab)
   fall_behind(tab, first_sheet)
   expect shown(tab, ".called") == "Parlour hearth"
   press(tab, "Clear")
@@ -174,7 +162,7 @@ test "however filing is held up, the File never has a copy that lacks a leak" {
   set_time_limit(120s)
   tab = open_tab("/")
   start_leaky_job(tab, "1 Mill Lane")
-  for button in ["Close the sheet", "Close it"] { press(tab, button) }
+  close_sheet(tab)
   tab.set_storage_full(true)
   tab.click("Start a blank sheet")
   wait(each(1s, 4s))  // The second leak comes while filing waits, or after it has given up.

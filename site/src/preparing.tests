@@ -1,6 +1,8 @@
 import test_tabs { css, open_tab, wait }
 
-import ./helpers { fit_all, open_at_sealing, open_at_walk, press, shown }
+import ./helpers {
+  add_seal, end_round_early, fit_all, open_at_sealing, open_at_walk, press, shown, unseal, warm,
+}
 
 with test_tabs
 
@@ -25,12 +27,9 @@ test "he can go back to the plan until the smoke is lit" {
 
 test "smoke that goes during sealing ends the round, and Go back then returns to its review" {
   tab = open_at_sealing()
-  for button in [
-    "Smoke has gone", "End the round", "Start round 2", "It's warm enough", "Go back",
-  ] {
-    press(tab, button)
-  }
-
+  end_round_early(tab)
+  warm(tab, round: 2)
+  press(tab, "Go back")
   expect tab.count(css(".missed li")) == 7 and tab.is_enabled("Start round 2")
   press(tab, "Record")
   expect shown(tab, ".round").ends_with("and timed for 0:02.")
@@ -74,8 +73,7 @@ test "the walk waits for a seal, which can't be unticked or dropped" {
   expect tab.is_disabled("Start the walk")
   tab.type("New seal", "Soot door")
   expect tab.is_disabled("Add seal")
-  tab.type("New seal", "Air brick")
-  press(tab, "Add seal")
+  add_seal(tab, "Air brick")
   expect tab.is_visible("Drop Air brick")
   fit_all(tab)
   press(tab, "Air brick fitted")
@@ -92,29 +90,20 @@ test "the gauge draws the smoke that's left and the walk on one scale" {
 
 test "a seal that came out for round 2's warming is ticked as fitted when it goes back in" {
   tab = open_at_walk()
-  for button in [
-    "Smoke has gone",
-    "End the round",
-    "Start round 2",
-    "Fireplace opening removed",
-    "Chimney pot removed",
-    "It's warm enough",
-    "Smoke is lit",
-  ] {
-    press(tab, button)
-  }
-
+  end_round_early(tab)
+  press(tab, "Start round 2")
+  unseal(tab)
+  for button in ["It's warm enough", "Smoke is lit"] { press(tab, button) }
   expect not tab.is_checked("Chimney pot fitted")
   for button in [
     "Fireplace opening left open: Not needed",
     "Chimney pot fitted",
     "Start the walk",
-    "Smoke has gone",
-    "End the round",
   ] {
     press(tab, button)
   }
 
+  end_round_early(tab)
   expect tab.is_disabled("Close the sheet") and shown(tab, ".still-in").ends_with(": Chimney pot.")
 }
 

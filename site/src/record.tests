@@ -2,7 +2,7 @@ import test_tabs { css, open_tab, wait }
 
 import ./helpers {
   answer, end_round_early, fit_all, note_leak, note_leak_elsewhere, open_at_walk, open_at_walk_of,
-  press, shown, unseal_and_close, walk_again,
+  press, shown, unseal_and_close, walk_again, warm_and_light,
 }
 
 with test_tabs
@@ -55,14 +55,12 @@ test "each round has its own times, and a failed record still names what was mis
   set_time_limit(120s)
   tab = open_at_walk()
   answer(tab, "scccc")
-  for button in ["Smoke has gone", "End the round", "Start round 2"] { press(tab, button) }
+  end_round_early(tab)
+  press(tab, "Start round 2")
   wait(1m)
-  for button in [
-    "Smoke is lit", "Start the walk", "Clear", "Smoke has gone", "End the round", "Record",
-  ] {
-    press(tab, button)
-  }
-
+  for button in ["Smoke is lit", "Start the walk", "Clear"] { press(tab, button) }
+  end_round_early(tab)
+  press(tab, "Record")
   expect tab.texts(css(".round")) == [
     "Round 1 Warmed for 0:01. Lit Mar 1, 2027, 9:00 AM, and timed for 0:12.",
     "Round 2 Warmed for 0:30. Lit Mar 1, 2027, 9:01 AM, and timed for 0:04.",
@@ -134,13 +132,13 @@ test "seals that were used on two days are recorded with both dates" {
   set_time_limit(120s)
   tab = open_tab("/")
   wait(6h)
-  for button in ["Start warming", "It's warm enough", "Smoke is lit"] { press(tab, button) }
+  warm_and_light(tab)
   fit_all(tab)
   for button in ["Start the walk", "Clear"] { press(tab, button) }
   end_round_early(tab)
   for seal in sample_seals { press(tab, "{seal} removed") }
   wait(18h)
-  for button in ["Start round 2", "It's warm enough", "Smoke is lit"] { press(tab, button) }
+  warm_and_light(tab, round: 2)
   fit_all(tab)
   press(tab, "Start the walk")
   answer(tab, "cccccc")

@@ -1,6 +1,8 @@
 import test_tabs { css, open_tab, wait }
 
-import ./helpers { enter, note_leak, open_at_sealing, press, shown }
+import ./helpers {
+  close_sheet, end_round_early, enter, note_leak, open_at_sealing, press, shown, warm,
+}
 
 with test_tabs
 
@@ -17,7 +19,7 @@ test "the test doesn't start on the old smoke time when a new one has been refus
   }
 
   tab.type("Smoke time", "1:30")
-  for button in ["Start warming", "It's warm enough"] { press(tab, button) }
+  warm(tab)
   tab.click("Smoke is lit")
   expect shown(tab, ".digits") == "1:30"
   press(tab, "Soot door fitted")
@@ -27,7 +29,7 @@ test "the test doesn't start on the old smoke time when a new one has been refus
   press(tab, "Soot door removed")
   expect tab.is_disabled("Start round 2")
   expect shown(tab, ".refused-time").starts_with("Each look was refused.")
-  for button in ["Close the sheet", "Close it"] { press(tab, button) }
+  close_sheet(tab)
   expect tab.is_visible("See the customer's copy")
 }
 
@@ -108,13 +110,12 @@ test "a press on a seal or on Close the sheet counts, though it's what has the t
   set_time_limit(120s)
   tab = open_at_sealing()
   tab.resize(each(375, 1280), 800)
-  for button in ["Soot door fitted", "Smoke has gone", "End the round", css("summary")[..]] {
-    press(tab, button)
-  }
-
+  press(tab, "Soot door fitted")
+  end_round_early(tab)
+  press(tab, css("summary"))
   tab.type("Each look", "601")
   press(tab, "Soot door removed")
   tab.type("Smoke time", "1.5")
-  for button in ["Close the sheet", "Close it"] { press(tab, button) }
+  close_sheet(tab)
   expect tab.is_visible("See the customer's copy")
 }

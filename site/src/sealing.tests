@@ -2,28 +2,23 @@
 import test_tabs { BrowserTab, css, open_tab, wait }
 
 import ./helpers {
-  answer, end_round_early, fall_behind, fit_all, note_leak, open_at_sealing, open_at_walk, press,
-  shown,
+  add_seal, answer, close_sheet, end_round_early, fall_behind, fit_all, note_leak, open_at_sealing,
+  open_at_walk, press, shown, warm, warm_and_light,
 }
 
 with test_tabs
-
-fn add_seal(tab: BrowserTab, name: Str) {
-  tab.type("New seal", name)
-  press(tab, "Add seal")
-}
 
 test "a seal can be dropped only until the first lighting that it's listed at" {
   set_time_limit(120s)
   tab = open_tab("/")
   expect tab.is_visible("Drop Soot door")
-  for button in ["Start warming", "It's warm enough", "Smoke is lit"] { press(tab, button) }
+  warm_and_light(tab)
   expect not tab.is_visible("Drop Soot door")
   add_seal(tab, "Air brick")
   end_round_early(tab)
   expect tab.is_visible("Drop Air brick") and not tab.is_visible("Drop Soot door")
   review = tab.stored(:unsent, "sheet")
-  for button in ["Start round 2", "It's warm enough", "Smoke is lit"] { press(tab, button) }
+  warm_and_light(tab, round: 2)
   fall_behind(tab, review)
   press(tab, "Drop Air brick")
   expect tab.is_visible("Air brick fitted") and not tab.is_visible("Drop Air brick")
@@ -47,7 +42,7 @@ test "the Light screen warns of seals that are still in, until they're ticked ou
   warning = "The flue is still sealed. Open it before you light the smoke."
   tab = open_at_walk()
   end_round_early(tab)
-  for button in ["Start round 2", "It's warm enough"] { press(tab, button) }
+  warm(tab, round: 2)
   for button in ["Fireplace opening removed", "Chimney pot removed"] {
     expect tab.is_visible(warning) and tab.is_enabled("Smoke is lit")
     press(tab, button)
@@ -88,7 +83,8 @@ test "the walk waits until every opening is accounted for, and one is sealed" {
   press(tab, "Sheet")
   wait(3m)
   expect tab.is_disabled("Close the sheet") and tab.count(css("li .choices")) == 0
-  for button in ["Chimney pot removed", "Close the sheet", "Close it"] { press(tab, button) }
+  press(tab, "Chimney pot removed")
+  close_sheet(tab)
   press(tab, "See the customer's copy")
   expect shown(tab, ".walked") == "It ended during sealing, and wasn't walked."
   expect not shown(tab, ".reason").contains("left open")
@@ -147,7 +143,8 @@ test "a pass with the pot open says so on every copy, and a retest starts afresh
     expect shown(tab, ".stamp, .reason") == outcome and tab.is_disabled("Close the sheet")
   }
 
-  for button in ["Fireplace opening removed", "Close the sheet", "Close it"] { press(tab, button) }
+  press(tab, "Fireplace opening removed")
+  close_sheet(tab)
   tab.reload()
   expect shown(tab, ".stamp, .reason") == outcome
   press(tab, "Record")
@@ -156,7 +153,7 @@ test "a pass with the pot open says so on every copy, and a retest starts afresh
   expect shown(tab, ".stamp, .reason, .walked") == "{outcome} | {first_walk}"
   press(tab, "Sheet")
   expect tab.is_visible("Drop Chimney pot")
-  for button in ["Start warming", "It's warm enough", "Smoke is lit"] { press(tab, button) }
+  warm_and_light(tab)
   expect shown(tab, ".notice.held").ends_with(": Fireplace opening, Chimney pot, Soot door.")
 }
 
@@ -167,7 +164,7 @@ test "the sentence names round 1's open pot only while a Clear from that round s
   is_taken_back = each(false, true)
   if is_taken_back { press(tab, "Take back Parlour hearth") }
   wait(3m)
-  for button in ["Start round 2", "It's warm enough"] { press(tab, button) }
+  warm(tab, round: 2)
   expect shown(tab, ".notice").starts_with("The flue is still sealed.")
   press(tab, "Smoke is lit")
   expect_held_for(tab, "Chimney pot")
@@ -205,7 +202,7 @@ test "on a phone, Start the walk is in sight once it can be pressed, and hides n
   (width, height) = each((390, 800), (360, 640))
   tab = open_tab("/")
   tab.resize(width, height)
-  for button in ["Start warming", "It's warm enough", "Smoke is lit"] { press(tab, button) }
+  warm_and_light(tab)
   fit_all(tab)
   expect_start_in_sight(tab, width, height)
   for pixels in [5000.0, -5000.0] {

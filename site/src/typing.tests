@@ -1,6 +1,6 @@
 import test_tabs { css, open_tab, wait }
 
-import ./helpers { fit_all, open_at_sealing, open_at_walk, press, shown }
+import ./helpers { end_round_early, fit_all, open_at_sealing, open_at_walk, press, shown, unseal }
 
 with test_tabs
 
@@ -26,7 +26,8 @@ test "a name that's still to be added is kept, and holds each way on until it's 
   is_planning = each(true, false)
   tab = if is_planning { open_tab("/") } else { open_at_sealing() }
   if not is_planning {
-    for button in ["Smoke has gone", "End the round", css("summary")[..]] { press(tab, button) }
+    end_round_early(tab)
+    press(tab, css("summary"))
   }
 
   ways_on = if is_planning {
@@ -54,14 +55,8 @@ test "a seal's name outlasts the smoke without holding up the walk, but not its 
   press(tab, "Start the walk")
   wait(3m)
   expect tab.value("New seal") == "Air brick"
-  for button in [
-    "Fireplace opening removed",
-    "Chimney pot removed",
-    "Soot door removed",
-    "File",
-    "Start a blank sheet",
-    "Throw it away",
-  ] {
+  unseal(tab)
+  for button in ["Soot door removed", "File", "Start a blank sheet", "Throw it away"] {
     press(tab, button)
   }
 

@@ -2,6 +2,7 @@ import test_tabs { css, open_tab, wait }
 
 import ./helpers {
   answer, end_round_early, fall_behind, note_leak, open_at_walk, press, shown, walk_again,
+  warm_and_light,
 }
 
 with test_tabs
@@ -78,10 +79,8 @@ test "a leak that's noted from another floor doesn't move the sweep, or change t
   }
 
   wait(1m)
-  for button in ["Start round 2", "It's warm enough", "Smoke is lit", "Start the walk"] {
-    press(tab, button)
-  }
-
+  warm_and_light(tab, round: 2)
+  press(tab, "Start the walk")
   wait(110.5s)
   note_leak(tab, "Nursery, Third floor")
   for _ in 0..2 {
