@@ -1,12 +1,13 @@
+import ./helpers { take_all, warm_and_light }
 import ./sheet { Step }
 
 const leak: List<Step> = [:mark(0, :smoke, "")]
-const empty_round: List<Step> = [:start_warming, :stop_warming, :light, :end_round]
+const empty_round: List<Step> = warm_and_light + [Step.end_round]
 
 fn sheet_at(address: Str, steps: [Step]) -> Sheet {
   var form = sample(1)
   expect form.apply(:set_job(Job { ..form.job, address }), Moment.epoch())
-  for step in steps { expect form.apply(step, Moment.epoch()) }
+  take_all(edit form, steps, Moment.epoch())
   form
 }
 

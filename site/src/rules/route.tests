@@ -1,3 +1,4 @@
+import ./helpers { take_all, warm_and_light, warm_and_light_again }
 import ./pad
 import ./sheet { Step }
 
@@ -6,10 +7,7 @@ const start = Moment.epoch()
 fn walking() -> Sheet {
   var form = pad.sample(1)
   fittings = form.seals.map(seal => Step.seal(seal.name, :fit))
-  for step in [Step.start_warming, :stop_warming, :light] + fittings + [Step.start_walk] {
-    expect form.apply(step, start)
-  }
-
+  take_all(edit form, warm_and_light + fittings + [Step.start_walk], start)
   form
 }
 
@@ -34,10 +32,7 @@ test "the stairs are counted from the last called stop, and from the hearth for 
 test "a leak at the first stop doesn't move him while he's still sealing" {
   var form = walking()
   for place in 0..5 { expect form.apply(:mark(place, :clear, ""), start) }
-  for step in [Step.end_round, :start_warming, :stop_warming, :light, :mark(5, :smoke, "")] {
-    expect form.apply(step, start)
-  }
-
+  take_all(edit form, warm_and_light_again + [Step.mark(5, :smoke, "")], start)
   expect legs(form) == [50]
 }
 
@@ -52,7 +47,7 @@ test "a leak somewhere else moves him only if it names the called stop" {
 test "round 2 is counted from the hearth, though round 1 ended upstairs" {
   var form = walking()
   for place in 0..6 { expect form.apply(:mark(place, :clear, ""), start) }
-  for step in [Step.end_round, :start_warming, :stop_warming, :light, :start_walk] {
+  for step in warm_and_light_again + [Step.start_walk] {
     expect form.apply(step, start)
     expect last_floor(form) == :ground and legs(form) == [50]
   }
@@ -66,7 +61,7 @@ expect smoke_left(walking(), start + 150s) == 0
 
 test "the sealing that's left is rounded up, and stops at zero" {
   var form = pad.sample(1)
-  for step in [Step.start_warming, :stop_warming, :light] {
+  for step in warm_and_light {
     expect sealing_left(form, start + 9s) == 30 and form.apply(step, start)
   }
 
@@ -77,12 +72,8 @@ test "the sealing that's left is rounded up, and stops at zero" {
 
 test "Top down starts at the top with no stop left there, and a late leak above doesn't move it" {
   var form = pad.sample(1)
-  for step in [
-    Step.correct_place(6, :remove), :mark(5, :smoke, ""), :set_direction(:top_down), :start_warming,
-    :stop_warming, :light,
-  ] {
-    expect form.apply(step, start)
-  }
+  plan = [Step.correct_place(6, :remove), :mark(5, :smoke, ""), :set_direction(:top_down)]
+  take_all(edit form, plan + warm_and_light, start)
 
   // At 150 seconds the smoke has run out, but the page hasn't yet ended the round.
   expect form.apply(:leak_elsewhere("Attic", :fourth, ""), start + each(1s, 150s))

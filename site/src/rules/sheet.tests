@@ -1,31 +1,14 @@
+import ./helpers { at, cottage, take_all, warm_and_light, warm_and_light_again }
 import ./pad
 import ./route
 import ./seals { Reason }
 
-fn cottage() -> Sheet {
-  var rooms = House()
-  rooms.add("Hearth", :ground)
-  rooms.add("Bedroom", :first)
-  rooms.add("Loft", :loft)
-  Sheet(1, Job {}, Pace { warming: 60, smoke: 100, sealing: 40 }, rooms, ["pot", "grate"])
-}
-
-fn at(seconds: Int) -> Moment { Moment.from_seconds(seconds) }
-
 // The smoke runs from second 0 to second 100, and only the pot is sealed.
 fn walking() -> Sheet {
   var sheet = cottage()
-  for step in [
-    Step.start_warming,
-    :stop_warming,
-    :light,
-    :seal("pot", :fit),
-    :seal("grate", :leave_open(:not_needed)),
-    :start_walk,
-  ] {
-    expect sheet.apply(step, at(0))
-  }
-
+  take_all(edit sheet, warm_and_light, at(0))
+  take_all(edit sheet, [:seal("pot", :fit), :seal("grate", :leave_open(:not_needed))], at(0))
+  expect sheet.apply(:start_walk, at(0))
   sheet
 }
 
@@ -48,10 +31,8 @@ test "the stages come in order, and the timers end their own" {
 
 test "a walk can't start once the smoke has run out, so its round wasn't walked" {
   var sheet = walking()
-  for step in [Step.end_round, :start_warming, :stop_warming, :light, :seal("grate", :fit)] {
-    expect sheet.apply(step, at(0))
-  }
-
+  take_all(edit sheet, warm_and_light_again, at(0))
+  expect sheet.apply(:seal("grate", :fit), at(0))
   expect not sheet.apply(:start_walk, at(100)) and sheet.apply(:end_round, at(100))
   expect sheet.log.rounds[1].sealing is :not_walked
 }
@@ -102,13 +83,6 @@ test "a leak elsewhere needs a name" {
   expect not sheet.apply(:leak_elsewhere(each("", "   ", "\u{a0}"), :first, ""), at(0))
   expect sheet == cottage()
 }
-
-fn take_all(edit sheet: Sheet, steps: [Step], now: Moment) {
-  for step in steps { expect sheet.apply(step, now) }
-}
-
-const warm_and_light = [Step.start_warming, :stop_warming, :light]
-const warm_and_light_again = [Step.end_round, :start_warming, :stop_warming, :light]
 
 test "a false start puts the sheet back as it was before the lighting, in any round" {
   var sheet = cottage()
