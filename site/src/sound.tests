@@ -1,6 +1,6 @@
 import test_tabs { wait }
 
-import ./helpers { answer, open_at_walk, open_at_walk_of, press }
+import ./helpers { answer, fit_all, open_at_sealing, open_at_walk, open_at_walk_of, press }
 
 type SilentVoice {}
 
@@ -23,6 +23,17 @@ test "each stage and stop is spoken, and the warning just once"
     "The stops won't fit the smoke.",
     "The round is over.",
   ]
+}
+
+test "he's told when he has answered the last stop" with test_tabs, Voice = SilentVoice {} {
+  set_time_limit(120s)
+  tab = open_at_sealing()
+  fit_all(tab)
+  press(tab, "Start the walk")
+  answer(tab, "ccccccn")
+  expect Voice.say.calls
+    .map(it => it.args.words)
+    .ends_with(["Stack in the loft. Up 1 flight.", "That was the last stop."])
 }
 
 test "nothing is spoken once the sound is off, even after a reload"
