@@ -6,6 +6,9 @@ import ./logbook { Finding, Logbook, Mark, Verdict, keeps_leaks }
 import ./pace { Pace }
 import ./seals { Seal, SealStep, are_named_apart, keeps_fitted }
 
+// These have what's proved of every step, by subject. The first has the words that they all use.
+part promises/steps, promises/marks, promises/rounds, promises/places, promises/seals
+
 pub data Job {
   customer: Text = "",
   address: Text = "",
@@ -201,383 +204,8 @@ pub fn Sheet.allows(self, step: Step) -> Bool {
   }
 }
 
-// The order of the stages. A step that's out of turn leaves the sheet at the stage that it was at.
-spec fn is_next_stage(was: Sheet, step: Step, now: Moment, next: Stage) -> Bool {
-  is_sealed = any seal in was.seals { seal.state is :fitted(_) }
-  is_accounted_for = every seal in was.seals {
-    seal.state is :fitted(_) or seal.left_open?.round_number == was.log.rounds.size
-  }
-
-  has_missed = any place in was.house.places { not was.log.is_checked(place.id) }
-  match (was.stage, step) {
-    (:planning | :review, :start_warming) if has_missed => next == :warming(now)
-    (:warming(_), :stop_warming) => next is :lighting(_)
-    (:warming(_) | :lighting(_), :stand_down) => if was.log.rounds.is_empty() {
-      next is :planning
-    } else {
-      next is :review
-    }
-    (:lighting(_), :light) => next is :sealing
-    (:sealing, :strike_out) if was.log.is_smoking(now) =>
-      next is :lighting(warmed) and was.log.rounds.last()?.warmed_seconds == warmed
-    (:sealing, :start_walk) if is_sealed and is_accounted_for and was.log.is_smoking(now) =>
-      next is :walking
-    (:sealing | :walking, :end_round) => next is :review
-    (:planning | :review, :close) if not is_sealed => next == :closed(now)
-    else => next == was.stage
-  }
-}
-
-spec fn mark_made(was: Sheet, place: Int, finding: Finding, note: Text, now: Moment) -> Mark {
-  round = if was.log.is_smoking(now) { some(was.log.rounds.size - 1) } else { none }
-  was_called = was.stage is :walking and was.log.stops_left().first() == place
-  Mark { place, finding, at: now, round, note, was_called }
-}
-
-// Takes a step, or returns false if the rules refuse it.
+// Takes a step, or returns false if the rules refuse it. What it promises is in promises/.
 pub fn Sheet.apply(edit self, step: Step, now: Moment) -> Bool {
-  spec is_struck = step is :strike_out and old (@stage is :sealing and @log.is_smoking(now))
-  spec rounds_kept = old @log.rounds.size - (if is_struck { 1 } else { 0 })
-
-  claim result or identical(self, old self)
-
-  // A false start is taken exactly during sealing, while there's smoke. It takes off the latest
-  // round, and leaves the earlier ones and the places as they were.
-  claim if step is :strike_out { result == is_struck }
-  claim if is_struck {
-    @log.rounds == (old @log.rounds)[..rounds_kept] and @house == old @house
-  }
-
-  // Only a lighting adds a round, and it puts the warming on record.
-  claim @log.rounds.size == rounds_kept + (if step is :light and result { 1 } else { 0 })
-  claim if step is :light and old @stage is :lighting(warmed) {
-    @log.rounds.last()?.warmed_seconds == warmed
-  }
-
-  // No step loses a round that has ended, has run out of smoke or has been walked.
-  claim every at in 0..old @log.rounds.size {
-    was = (old @log).rounds[at]
-    if was.ended_at is not none or now >= was.thins_at or was.sealing is :walked(_) {
-      @log.rounds.get(at)?.lit_at == was.lit_at
-    }
-  }
-
-  // A false start keeps every mark. Its own are all leaks, which are then outside any round.
-  claim if is_struck {
-    @log.marks.size == old @log.marks.size and every at in 0..@log.marks.size {
-      was = (old @log).marks[at]
-      if was.round == rounds_kept {
-        was.finding == :smoke and @log.marks[at] == Mark { ..was, round: none }
-      } else {
-        @log.marks[at] == was
-      }
-    }
-  }
-
-  // It moves no seal, and forgets what was left open for it. A seal can then be dropped, unless it
-  // has been fitted, or an earlier round had it listed at lighting or left open.
-  claim if is_struck {
-    @seals.size == old @seals.size and every at in 0..@seals.size {
-      (was, seal) = ((old @seals)[at], @seals[at])
-      seal.name == was.name
-        and seal.state == was.state
-        and seal.why_open(rounds_kept + 1) is none
-        and seal.can_be_dropped(rounds_kept) != was.is_kept_by(rounds_kept)
-    }
-  }
-
-  // The job and the times are what he last gave, and the sheet keeps its number.
-  claim @job == if step is :set_job(job) and old @stage is not :closed(_) { job } else { old @job }
-  claim @pace
-    == if step is :set_pace(times) and old @stage is not :closed(_) { times } else { old @pace }
-  claim @number == old @number
-
-  // The direction is the last that he chose on the plan, between rounds or during sealing.
-  claim @direction
-    == if step is :set_direction(chosen) and old (@stage is :planning | :review | :sealing) {
-      chosen
-    } else {
-      old @direction
-    }
-
-  // A round's stops begin in their listed order or its reverse, and turn if he changes his mind.
-  claim if step is :light and result {
-    @log.rounds.last()?.stops == @direction.order(@unchecked()).map(place => place.id)
-  }
-
-  claim if old @stage is :sealing and not is_struck and (old @log.rounds).last() is some(was) {
-    @log.rounds.last() is some(round)
-      and round.stops == if @direction == old @direction { was.stops } else { was.stops.reversed() }
-  }
-
-  // A round keeps the highest floor that was listed at its lighting, whatever is listed later.
-  claim if step is :light and result {
-    @log.rounds.last()?.top_floor == house.highest_floor(@house.places)
-  }
-
-  claim every at in 0..rounds_kept {
-    if (old @log).rounds[at].top_floor is some(floor) { @log.rounds.get(at)?.top_floor == floor }
-  }
-
-  // A walk goes on record with every listed seal, and calls none sealed that isn't in place.
-  claim if old @stage is not :walking and @stage is :walking {
-    @log.rounds.last()?.sealing is some(:walked(openings))
-      and openings.size == @seals.size
-      and every at in 0..openings.size {
-        (opening, seal) = (openings[at], @seals[at])
-        opening.name == seal.name
-          and opening.why_open == seal.left_open?.reason
-          and (opening.why_open is none) == (seal.state is :fitted(_))
-      }
-  }
-
-  claim if old @stage is :sealing and @stage is :review {
-    @log.rounds.last()?.sealing is some(:not_walked)
-  }
-
-  // Once a round's sealing is over, nothing changes its direction or what it says of the seals.
-  claim every at in 0..old @log.rounds.size {
-    was = (old @log).rounds[at]
-    if at < old @log.rounds.size - 1 or old @stage is not :sealing {
-      @log.rounds.get(at) is some(kept)
-        and kept.direction == was.direction
-        and kept.sealing == was.sealing
-    }
-  }
-
-  // A place becomes clear only by its own tick, on the walk, while the smoke timer runs.
-  claim every mark in @log.marks {
-    if mark.finding == :clear and not (old @log.marks).has(mark) {
-      step == :mark(mark.place, :clear, mark.note)
-        and mark.at == now
-        and old (@stage is :walking and @log.is_smoking(now))
-    }
-  }
-
-  // And at such a time, the tick is taken.
-  claim if step is :mark(place, finding, _)
-      and old @log.stops_left().has(place)
-      and @house.has(place) {
-    if old (@stage is :walking and @log.is_smoking(now)) { result and @log.has(place, finding) }
-  }
-
-  // A mark leaves the record just when it's a Clear or a No access from the latest round, and is
-  // taken back on the walk or in the review. A false start's marks have their own claim, above.
-  claim is_struck or every mark in old @log.marks {
-    @log.marks.has(mark)
-      != (step == :take_back(mark.place)
-        and mark.finding != :smoke
-        and mark.round == old @log.rounds.size - 1
-        and old (@stage is :walking | :review))
-  }
-
-  // So no step undoes the work of an earlier round, and sends the sweep back to a room for nothing.
-  claim every mark in old @log.marks {
-    if mark.finding == :clear and mark.round != old @log.rounds.size - 1 {
-      @log.is_checked(mark.place) and not @log.stops_left().has(mark.place)
-    }
-  }
-
-  // A tick or a leak writes one mark, which says what he said. No other step writes any.
-  claim if step is :mark(place, finding, note) and result {
-    @log.marks == old @log.marks + [mark_made(old self, place, finding, note, now)]
-  } else if step is :leak_elsewhere(name, floor, note) and result {
-    listed = (old @house.places).first_where(place => place.matches(name, floor))
-    id = listed?.id else old @house.next_id
-    @log.marks == old @log.marks + [mark_made(old self, id, :smoke, note, now)]
-  } else {
-    is_struck or every mark in @log.marks { (old @log.marks).has(mark) }
-  }
-
-  // A round lasts for the sweep's own smoke time, and calls just the places that are unchecked.
-  claim if step is :light and result {
-    @log.rounds.last() is some(round)
-      and round.lit_at == now
-      and round.thins_at == now + 1s * @pace.smoke
-      and every place in @house.places {
-        @log.stops_left().has(place.id) != @log.is_checked(place.id)
-      }
-  }
-
-  // A round's times stay on record as they were when it was lit.
-  claim every at in 0..rounds_kept {
-    was = (old @log).rounds[at]
-    @log.rounds.get(at) is some(kept)
-      and kept.lit_at == was.lit_at
-      and kept.thins_at == was.thins_at
-  }
-
-  // Leaving a stop till last drops no stop, and adds none.
-  claim if step is :put_off(_) {
-    every place: Int {
-      @log.stops_left().has(place) == (old @log).stops_left().has(place)
-    }
-  }
-
-  // Only lighting more smoke makes more time.
-  claim step is :light or every time: Moment {
-    if @log.is_smoking(time) { (old @log).is_smoking(time) }
-  }
-
-  // Once he ends a round or strikes it out, no timer is running, whatever the clock reads later.
-  claim if step is :end_round or is_struck {
-    every time: Moment { not @log.is_smoking(time) }
-  }
-
-  // Nothing else cuts a round short.
-  claim step is :end_round or is_struck or every time: Moment {
-    if (old @log).is_smoking(time) { @log.is_smoking(time) }
-  }
-
-  claim is_next_stage(old self, step, now, @stage)
-
-  // A leak is taken at every stage, and fails the flue.
-  claim if step is :mark(place, :smoke, _) and old @house.has(place) {
-    @log.has(place, :smoke) and @verdict() == :failed
-  }
-
-  // So is a leak somewhere else, if he names the place. That's listed, unless it already was.
-  claim if step is :leak_elsewhere(name, floor, _) {
-    result != name.is_blank()
-      and if result {
-        @verdict() == :failed
-          and if any place in old @house.places { place.matches(name, floor) } {
-            @house == old @house
-          } else {
-            @house.places.has(Place { id: old @house.next_id, name, floor })
-              and @house.places.size == old @house.places.size + 1
-          }
-      }
-  }
-
-  // Noting a leak never changes a round's stops, their order or its timer.
-  claim if step is :mark(_, :smoke, _) | :leak_elsewhere(_, _, _) { @log.rounds == old @log.rounds }
-
-  // A place that was missed can't be dropped or renamed to get a pass.
-  claim every place in old @house.places {
-    is_on_record = (old @log).has(place.id, :smoke)
-      or any at in 0..rounds_kept { (old @log).rounds[at].stops.has(place.id) }
-    if is_on_record { @house.places.has(place) and @log.mentions(place.id) }
-  }
-
-  // A place that he adds is listed, and has to be checked like the rest.
-  claim if step is :add_place(name, floor)
-      and not name.is_blank()
-      and old @stage is not :closed(_) {
-    @house.places.has(Place { id: old @house.next_id, name, floor }) and @verdict() != :passed
-  }
-
-  // Only its own correction changes a place, or takes it off the list.
-  claim every place in old @house.places {
-    @house.places.has(place) or (step is :correct_place(id, _) and id == place.id)
-  }
-
-  // Until a place is on record, he can take it off, or change the floor that its stairs go by.
-  claim every place in old @house.places {
-    is_new = (every round in old @log.rounds { not round.stops.has(place.id) })
-      and every mark in old @log.marks { mark.place != place.id }
-    if step is :correct_place(id, correction)
-        and id == place.id
-        and is_new
-        and old @stage is not :closed(_) {
-      match correction {
-        :set_floor(floor) => @house.places.has(Place { ..place, floor })
-        :remove => not @house.has(id)
-        :rename(_) | :move(_) => any kept in @house.places {
-          kept.id == id and kept.floor == place.floor
-        }
-      }
-    }
-  }
-
-  // No seal changes during the walk.
-  claim if old @stage is :walking { @seals == old @seals }
-
-  // A lighting keeps every seal that's listed, unless it's struck out. Only its own drop takes any
-  // other off.
-  claim is_struck or every seal in old @seals {
-    is_kept = (step is :light and result) or not seal.can_be_dropped(old @log.rounds.size)
-    if is_kept or step != :seal(seal.name, :drop) {
-      any kept in @seals {
-        kept.name == seal.name and not (is_kept and kept.can_be_dropped(@log.rounds.size))
-      }
-    }
-  }
-
-  // A round that has kept a seal goes on keeping it, so a later false start can't free it.
-  claim every seal in old @seals {
-    every round_number in 1..=rounds_kept {
-      if seal.is_kept_by(round_number) {
-        any kept in @seals { kept.name == seal.name and kept.is_kept_by(round_number) }
-      }
-    }
-  }
-
-  // Off the walk of an open sheet, each tick for a seal does what it says, even fitting one again.
-  claim if step is :seal(name, tick)
-      and not name.is_blank()
-      and old (@stage is not :walking | :closed(_)) {
-    was_listed = any seal in old @seals { seal.name == name }
-    is_in_place = any seal in @seals { seal.name == name and seal.state is :fitted(_) }
-    match tick {
-      :plan => any seal in @seals { seal.name == name }
-      :fit => is_in_place == was_listed
-      :remove => not is_in_place
-      :drop => every seal in @seals {
-        seal.name != name or not seal.can_be_dropped(@log.rounds.size)
-      }
-      :leave_open(reason) => every seal in old @seals {
-        if seal.name == name and seal.state is not :fitted(_) and old @stage is :sealing {
-          any kept in @seals {
-            kept.name == name and kept.why_open(@log.rounds.size) == reason
-          }
-        }
-      }
-    }
-  }
-
-  // A seal is left open only by its own step during sealing, and a new round begins with none.
-  claim every seal in @seals {
-    if seal.why_open(@log.rounds.size) is some(reason) {
-      not seal.can_be_dropped(@log.rounds.size)
-        and @log.rounds.size == rounds_kept
-        and ((old @seals).has(seal)
-          or (is_struck
-            and any was in old @seals { was.name == seal.name and was.left_open == seal.left_open })
-          or (step == :seal(seal.name, :leave_open(reason)) and old @stage is :sealing))
-    }
-  }
-
-  // He's never offered the closing with a seal that he has just ticked as fitted.
-  claim every seal in old @seals {
-    if step == :seal(seal.name, :fit) and result { not @allows(:close) }
-  }
-
-  // Nothing but its own tick puts a seal in.
-  claim is_struck or every seal in @seals {
-    if seal.state is :fitted(_) and step != :seal(seal.name, :fit) { (old @seals).has(seal) }
-  }
-
-  // Nothing but its own tick takes a seal out.
-  claim is_struck or every seal in old @seals {
-    if seal.state is :fitted(_) and step != :seal(seal.name, :remove) { @seals.has(seal) }
-  }
-
-  // Between rounds, a seal is all that can stop the sheet from closing.
-  claim if step is :close and old (@stage is :planning | :review) {
-    @is_closed() == every seal in @seals { seal.state is not :fitted(_) }
-  }
-
-  // A closed sheet takes nothing but a leak.
-  claim if old @stage is :closed(_) and result {
-    step is :mark(_, :smoke, _) | :leak_elsewhere(_, _, _)
-  }
-
-  // The customer's record never gains a place, unless smoke was seen there.
-  claim every place in @house.places {
-    if old @stage is :closed(_) { (old @house.places).has(place) or @log.has(place.id, :smoke) }
-  }
-
   if not @allows(step) { return false }
   match step {
     :set_job(job) => @job = job

@@ -63,8 +63,8 @@ pub data Model {
   leaking: Set<Int> = Set(),
   ticks: Map<Int, Finding> = Map(),
   earlier: Map<Int, Finding> = Map(),  // These are the ticks of the rounds before the latest.
-  trail: List<(Int, Finding)> = [],  // These are this round's marks at a called stop, in order.
-  cleared_in: Map<Int, Int> = Map(),  // This has the number of the round that cleared each room.
+  trail: List<(Int, Finding)> = [],    // These are this round's marks at a called stop, in order.
+  cleared_in: Map<Int, Int> = Map(),   // This has the number of the round that cleared each room.
 
   // Seals
   openings: List<Opening> = [:pot, :grate],
