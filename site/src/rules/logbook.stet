@@ -1,4 +1,8 @@
 // The rounds of smoke, what was seen in them, and the result that follows.
+//
+// A round goes by its *index* or its *number*, and each name says which. An index is a position in
+// `Logbook.rounds`, and starts at 0. A number is what the sweep sees, and starts at 1. Marks and
+// caveats hold indexes, and seals hold numbers, since that's how sheets have been saved.
 import json { Json }
 
 import ./house { Direction, Floor, Place, highest_floor }
@@ -16,16 +20,17 @@ pub table Verdict | label: Str {
   incomplete      | "Incomplete"
 }
 
-// `round` is the index of the round whose smoke was running. Only a leak can be without one.
 pub data Mark {
   place: Int,
   finding: Finding,
   at: Moment,
-  round: Int?,
+  round_index: Int?,  // This is the round whose smoke was running. Only a leak can have none.
   note: Text = "",
   // Whether its place was the stop being called. A mark that was saved without this still counts.
   was_called: Bool = true,
 }
+
+pub Mark is Json { round_index as "round" }
 
 // A listed seal, as it was when a walk started. It was in place unless it has a reason.
 pub data Opening { name: Text, why_open: Reason? }
@@ -49,18 +54,20 @@ pub type Logbook { pub readonly rounds: List<Round> = [], pub readonly marks: Li
   // Nothing is on record as clear at a time when there was no smoke to see.
   claim every mark in @marks {
     if mark.finding == :clear {
-      mark.round is some(at)
+      mark.round_index is some(at)
         and 0 <= at < @rounds.size
         and @rounds[at].lit_at <= mark.at < @rounds[at].thins_at
     }
   }
   claim every mark in @marks {
-    if mark.round is some(at) { at < @rounds.size }
+    if mark.round_index is some(at) { at < @rounds.size }
   }
   // A Clear or a No access is at one of its own round's stops.
   claim every mark in @marks {
     mark.finding == :smoke
-      or (mark.round is some(at) and 0 <= at < @rounds.size and @rounds[at].stops.has(mark.place))
+      or (mark.round_index is some(at)
+        and 0 <= at < @rounds.size
+        and @rounds[at].stops.has(mark.place))
   }
   // A leak is never removed or changed, except that it loses a round that's struck out.
   claim every method { keeps_leaks(old self, self) }
@@ -69,18 +76,34 @@ pub Logbook is Json
 
 pub spec fn keeps_leaks(was: Logbook, now: Logbook) -> Bool {
   every mark in was.marks {
-    is_struck = mark.round is some(at) and at >= now.rounds.size
+    is_struck = mark.round_index is some(at) and at >= now.rounds.size
     mark.finding != :smoke
-      or now.marks.has(if is_struck { Mark { ..mark, round: none } } else { mark })
+      or now.marks.has(if is_struck { Mark { ..mark, round_index: none } } else { mark })
   }
 }
 
 pub fn Logbook.new() -> Logbook { Logbook {} }
 
+pub fn number_of(round_index: Int) -> Int { round_index + 1 }
+
+// Before the first round this is -1.
+pub fn Logbook.latest_index(self) -> Int {
+  claim result == @rounds.size - 1
+
+  @rounds.size - 1
+}
+
+// Before the first round this is 0.
+pub fn Logbook.latest_number(self) -> Int {
+  claim result == @rounds.size
+
+  @rounds.size
+}
+
 pub fn Logbook.is_smoking(self, now: Moment) -> Bool {
   claim result == any at in 0..@rounds.size {
     round = @rounds[at]
-    at == @rounds.size - 1 and round.ended_at is none and round.lit_at <= now < round.thins_at
+    at == @latest_index() and round.ended_at is none and round.lit_at <= now < round.thins_at
   }
 
   @rounds.last() is some(round) and round.ended_at is none and round.lit_at <= now < round.thins_at
@@ -150,17 +173,19 @@ pub fn Logbook.verdict(self, places: [Place]) -> Verdict {
   :passed
 }
 
-// An opening that was left open in the round with this index.
-pub data Caveat { round: Int, name: Text, reason: Reason }
+// An opening that was left open in a round.
+pub data Caveat { round_index: Int, name: Text, reason: Reason }
 
 // Returns what was left open in each round whose Clear is still some place's finding.
 pub fn Logbook.caveats(self) -> List<Caveat> {
   claim every caveat: Caveat {
-    was_open = 0 <= caveat.round < @rounds.size
-      and @rounds[caveat.round].sealing is :walked(openings)
+    was_open = 0 <= caveat.round_index < @rounds.size
+      and @rounds[caveat.round_index].sealing is :walked(openings)
       and openings.has(Opening { name: caveat.name, why_open: caveat.reason })
     is_relied_on = any mark in @marks {
-      mark.round == caveat.round and mark.finding == :clear and not @has(mark.place, :smoke)
+      mark.round_index == caveat.round_index
+        and mark.finding == :clear
+        and not @has(mark.place, :smoke)
     }
 
     result.has(caveat) == (was_open and is_relied_on)
@@ -170,11 +195,11 @@ pub fn Logbook.caveats(self) -> List<Caveat> {
   claim every place: Int {
     if @standing(place) is some(mark)
         and mark.finding == :clear
-        and mark.round is some(round)
-        and @rounds[round].sealing is :walked(openings) {
+        and mark.round_index is some(round_index)
+        and @rounds[round_index].sealing is :walked(openings) {
       every opening in openings {
         if opening.why_open is some(reason) {
-          result.has(Caveat { round, name: opening.name, reason })
+          result.has(Caveat { round_index, name: opening.name, reason })
         }
       }
     }
@@ -184,12 +209,16 @@ pub fn Logbook.caveats(self) -> List<Caveat> {
   for at, round in @rounds {
     :walked(openings) = round.sealing else continue
     if not @marks.any(
-      it => it.round == at and it.finding == :clear and not @has(it.place, :smoke)
+      it => it.round_index == at and it.finding == :clear and not @has(it.place, :smoke)
     ) {
       continue
     }
 
-    found += openings.filter_map(it => Caveat { round: at, name: it.name, reason: try it.why_open })
+    found += openings.filter_map(it => Caveat {
+      round_index: at,
+      name: it.name,
+      reason: try it.why_open,
+    })
   }
 
   found
@@ -200,7 +229,7 @@ pub fn Logbook.stops_left(self) -> List<Int> {
   claim every place: Int {
     is_on_round = @rounds.last() is some(round) and round.stops.has(place)
     is_done = any mark in @marks {
-      mark.place == place and (mark.finding != :no_access or mark.round == @rounds.size - 1)
+      mark.place == place and (mark.finding != :no_access or mark.round_index == @latest_index())
     }
 
     result.has(place) == (is_on_round and not is_done)
@@ -212,7 +241,8 @@ pub fn Logbook.stops_left(self) -> List<Int> {
 
 // Whether a place has a mark from the latest round.
 pub fn Logbook.is_answered(self, place: Int) -> Bool {
-  @marks.any(mark => mark.place == place and mark.round == @rounds.size - 1)
+  latest = @latest_index()
+  @marks.any(mark => mark.place == place and mark.round_index == latest)
 }
 
 // Whether a place was listed at the latest lighting. If so, it became a stop, or had a mark
@@ -220,7 +250,7 @@ pub fn Logbook.is_answered(self, place: Int) -> Bool {
 fn Logbook.was_listed_at_lighting(self, place: Int) -> Bool {
   round = @rounds.last() else return false
   round.stops.has(place)
-    or @marks.any(mark => mark.place == place and mark.round != @rounds.size - 1)
+    or @marks.any(mark => mark.place == place and mark.round_index != @latest_index())
 }
 
 pub fn Logbook.light(
@@ -253,11 +283,17 @@ pub fn Logbook.light(
 // Removes the latest round. A leak that was seen in its smoke stays, as one outside any round.
 pub fn Logbook.strike_out(edit self) {
   proved require @rounds.size > 0
-  proved require every mark in @marks { mark.round != @rounds.size - 1 or mark.finding == :smoke }
+  proved require every mark in @marks {
+    mark.round_index != @latest_index() or mark.finding == :smoke
+  }
 
-  latest = @rounds.size - 1
-  @marks =
-    @marks.map(mark => if mark.round == latest { Mark { ..mark, round: none } } else { mark })
+  latest = @latest_index()
+  @marks = @marks.map(mark => if mark.round_index == latest {
+    Mark { ..mark, round_index: none }
+  } else {
+    mark
+  })
+
   @rounds.truncate(latest)
 }
 
@@ -266,18 +302,18 @@ pub fn Logbook.turn(edit self, direction: Direction, places: [Place]) {
   if @rounds.is_empty() { return }
 
   // A round that an earlier release lit has no top floor yet.
-  if @rounds[@rounds.size - 1].top_floor is none {
+  if @rounds[@latest_index()].top_floor is none {
     listed = places.filter(place => @was_listed_at_lighting(place.id))
-    @rounds[@rounds.size - 1].top_floor = highest_floor(listed)
+    @rounds[@latest_index()].top_floor = highest_floor(listed)
   }
 
-  edit round = @rounds[@rounds.size - 1]
+  edit round = @rounds[@latest_index()]
   if round.direction != direction { round.stops.reverse() }
   round.direction = direction
 }
 
 pub fn Logbook.record_sealing(edit self, take sealing: Sealing) {
-  if not @rounds.is_empty() { @rounds[@rounds.size - 1].sealing = sealing }
+  if edit @rounds.last() is some(round) { round.sealing = sealing }
 }
 
 // Writes down what was seen, or returns false. A leak is always taken. The other findings need
@@ -295,8 +331,8 @@ pub fn Logbook.mark(
 
   is_due = @is_smoking(now) and @stops_left().has(place)
   if finding != :smoke and not is_due { return false }
-  round = if @is_smoking(now) { some(@rounds.size - 1) } else { none }
-  @marks.push(Mark { place, finding, at: now, round, note, was_called })
+  round_index = if @is_smoking(now) { some(@latest_index()) } else { none }
+  @marks.push(Mark { place, finding, at: now, round_index, note, was_called })
   true
 }
 
@@ -304,26 +340,24 @@ pub fn Logbook.mark(
 pub fn Logbook.take_back(edit self, place: Int) {
   claim every mark in old @marks {
     @marks.has(mark)
-      != (mark.place == place and mark.round == @rounds.size - 1 and mark.finding != :smoke)
+      != (mark.place == place and mark.round_index == @latest_index() and mark.finding != :smoke)
   }
 
-  latest = @rounds.size - 1
-  @marks.retain(mark => mark.finding == :smoke or mark.place != place or mark.round != latest)
+  latest = @latest_index()
+  @marks.retain(mark => mark.finding == :smoke or mark.place != place or mark.round_index != latest)
 }
 
 // Moves a stop to the end of the latest round.
 pub fn Logbook.put_off(edit self, place: Int) {
-  if @rounds.is_empty() { return }
-  edit stops = @rounds[@rounds.size - 1].stops
-  at = stops.find(place) else return
-  stops.push(stops.remove(at))
+  edit round = @rounds.last() else return
+  at = round.stops.find(place) else return
+  round.stops.push(round.stops.remove(at))
 }
 
 // A page that was asleep hears late that the smoke has thinned, so the end is never after that.
 pub fn Logbook.end_round(edit self, now: Moment) {
   claim every time: Moment { not @is_smoking(time) }
 
-  if @rounds.is_empty() { return }
-  edit round = @rounds[@rounds.size - 1]
+  edit round = @rounds.last() else return
   if round.ended_at is none { round.ended_at = max(round.lit_at, min(now, round.thins_at)) }
 }

@@ -57,7 +57,7 @@ test "a late leak overrules a clear, and can't be taken back" {
     place: 1,
     finding: :smoke,
     at: at(500),
-    round: none,
+    round_index: none,
     note: "Skirting",
     was_called: false,
   }

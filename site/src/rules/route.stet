@@ -57,9 +57,9 @@ pub fn last_floor(form: Sheet) -> Floor {
     }
   }
 
-  latest = form.log.rounds.size - 1
+  latest = form.log.latest_index()
   if form.is_in_round()
-      and form.log.marks.last_where(it => it.round == latest and it.was_called) is some(mark)
+      and form.log.marks.last_where(it => it.round_index == latest and it.was_called) is some(mark)
       and form.house.place(mark.place) is some(place) {
     return place.floor
   }
@@ -68,7 +68,9 @@ pub fn last_floor(form: Sheet) -> Floor {
 }
 
 spec fn moves_him(form: Sheet, mark: Mark) -> Bool {
-  form.stage is :sealing | :walking and mark.round == form.log.rounds.size - 1 and mark.was_called
+  form.stage is :sealing | :walking
+    and mark.round_index == form.log.latest_index()
+    and mark.was_called
 }
 
 // A leak away from the called stop never moves him, so it can't take stairs off his walk.

@@ -1,4 +1,5 @@
 // The openings that are stopped up for the test. A seal that's left behind blocks the flue.
+// Every round here goes by its number, which starts at 1. `latest_number` is 0 before the first.
 import json { Json }
 
 // `removed` keeps the time of fitting too. There's no way back to `planned`.
@@ -10,7 +11,6 @@ pub table Reason | label: Str {
   not_needed     | "Not needed"
 }
 
-// The first round's number is 1.
 pub data LeftOpen { round_number: Int, reason: Reason }
 
 pub data Seal {
@@ -30,8 +30,8 @@ pub fn Seal.is_in_place(self) -> Bool { @state is :fitted(_) }
 
 pub fn Seal.was_fitted(self) -> Bool { @state is not :planned }
 
-pub fn Seal.can_be_dropped(self, rounds_lit: Int) -> Bool {
-  @state is :planned and @listed_after == rounds_lit and @left_open is none
+pub fn Seal.can_be_dropped(self, latest_number: Int) -> Bool {
+  @state is :planned and @listed_after == latest_number and @left_open is none
 }
 
 // Whether it has been fitted, or was listed at a lighting or left open in the rounds up to this
@@ -43,9 +43,9 @@ pub spec fn Seal.is_kept_by(self, round_number: Int) -> Bool {
 }
 
 // Returns none unless it's left open for the latest round.
-pub fn Seal.why_open(self, rounds_lit: Int) -> Reason? {
+pub fn Seal.why_open(self, latest_number: Int) -> Reason? {
   left = try @left_open
-  if left.round_number == rounds_lit { left.reason } else { none }
+  if left.round_number == latest_number { left.reason } else { none }
 }
 
 fn Seal.fit(edit self, first_fitted_at: Moment) {
@@ -60,10 +60,10 @@ fn Seal.leave_open(edit self, round_number: Int, reason: Reason) {
   @left_open = LeftOpen { round_number, reason }
 }
 
-// Returns the seal as it is once the lighting that followed this many rounds has been struck out.
-pub fn Seal.back_to(self, rounds_lit: Int) -> Seal {
-  left_open = if @why_open(rounds_lit + 1) is none { @left_open } else { none }
-  Seal { ..self, listed_after: min(@listed_after, rounds_lit), left_open }
+// Returns the seal as it is once a false start has made this round the latest again.
+pub fn Seal.back_to(self, latest_number: Int) -> Seal {
+  left_open = if @why_open(latest_number + 1) is none { @left_open } else { none }
+  Seal { ..self, listed_after: min(@listed_after, latest_number), left_open }
 }
 
 // A tick finds its seal by name, so it would never reach the second of two that shared one.
@@ -82,7 +82,13 @@ pub spec fn keeps_fitted(was: [Seal], now: [Seal]) -> Bool {
 }
 
 // Takes a step with the seal that has this name. One that makes no sense for it does nothing.
-pub fn take_step(edit seals: List<Seal>, name: Str, step: SealStep, rounds_lit: Int, now: Moment) {
+pub fn take_step(
+  edit seals: List<Seal>,
+  name: Str,
+  step: SealStep,
+  latest_number: Int,
+  now: Moment,
+) {
   claim keeps_fitted(old seals, seals)
 
   // Only its own tick takes a seal out.
@@ -91,16 +97,16 @@ pub fn take_step(edit seals: List<Seal>, name: Str, step: SealStep, rounds_lit: 
   }
 
   at = seals.find_where(seal => seal.name == name) else {
-    if step == :plan { seals.push(Seal { name, listed_after: rounds_lit }) }
+    if step == :plan { seals.push(Seal { name, listed_after: latest_number }) }
     return
   }
 
   match (step, seals[at].state) {
-    (:drop, _) if seals[at].can_be_dropped(rounds_lit) => _ = seals.remove(at)
+    (:drop, _) if seals[at].can_be_dropped(latest_number) => _ = seals.remove(at)
     (:fit, :planned) => seals[at].fit(now)
     (:fit, :removed(fitted_at, _)) => seals[at].fit(fitted_at)
     (:remove, :fitted(fitted_at)) => seals[at].state = :removed(fitted_at, now)
-    (:leave_open(reason), :planned | :removed(_, _)) => seals[at].leave_open(rounds_lit, reason)
+    (:leave_open(reason), :planned | :removed(_, _)) => seals[at].leave_open(latest_number, reason)
     else => {}
   }
 }

@@ -61,22 +61,23 @@ pub type Sheet {
     every seal in @seals { seal.state is not :fitted(_) }
   }
   claim are_named_apart(@seals)
-  claim every seal in @seals { seal.listed_after <= @log.rounds.size }
+  claim every seal in @seals { seal.listed_after <= @log.latest_number() }
   // No seal is both in place and left open, or left open for a round that's still to come.
   claim every seal in @seals {
     if seal.left_open is some(left) {
-      seal.state is not :fitted(_) and left.round_number <= @log.rounds.size
+      seal.state is not :fitted(_) and left.round_number <= @log.latest_number()
     }
   }
   // A round is open during sealing and the walk, and at no other stage.
   claim (@log.rounds.last() is some(round) and round.ended_at is none)
     == (@stage is :sealing | :walking)
   // Every round but the latest has ended.
-  claim every at in 0..@log.rounds.size - 1 { @log.rounds[at].ended_at is not none }
+  claim every at in 0..@log.latest_index() { @log.rounds[at].ended_at is not none }
   // During sealing, a round has no walk on record, and no mark but a leak.
   claim if @stage is :sealing {
-    @log.rounds.last()?.sealing is some(:unrecorded)
-      and every mark in @log.marks { mark.round != @log.rounds.size - 1 or mark.finding == :smoke }
+    @log.rounds.last()?.sealing is some(:unrecorded) and every mark in @log.marks {
+      mark.round_index != @log.latest_index() or mark.finding == :smoke
+    }
   }
   // A running round goes the way that he has chosen.
   claim if @stage is :sealing | :walking { @log.rounds.last()?.direction == @direction }
@@ -149,14 +150,14 @@ pub fn Sheet.is_at_rest(self) -> Bool { @stage is :planning | :review }
 
 // Tells the latest lighting from any other. After a false start, two have had one round's number.
 pub fn Sheet.latest_lighting(self) -> (Int, Int, Moment?) {
-  (@number, @log.rounds.size, @log.rounds.last()?.lit_at)
+  (@number, @log.latest_number(), @log.rounds.last()?.lit_at)
 }
 
 pub fn Sheet.has_seal_in_place(self) -> Bool { @seals.any(seal => seal.is_in_place()) }
 
 // Returns the seals that are neither in place nor left open for the latest round.
 pub fn Sheet.seals_awaited(self) -> List<Seal> {
-  @seals.filter(seal => not seal.is_in_place() and seal.why_open(@log.rounds.size) is none)
+  @seals.filter(seal => not seal.is_in_place() and seal.why_open(@log.latest_number()) is none)
 }
 
 fn Sheet.is_calling(self, place: Int) -> Bool {
@@ -216,7 +217,8 @@ pub fn Sheet.apply(edit self, step: Step, now: Moment) -> Bool {
     }
     :add_place(name, floor) => @house.add(name, floor)
     :correct_place(id, correction) => @house.correct(id, correction)
-    :seal(name, seal_step) => seals.take_step(edit @seals, name, seal_step, @log.rounds.size, now)
+    :seal(name, seal_step) =>
+      seals.take_step(edit @seals, name, seal_step, @log.latest_number(), now)
     :start_warming => @stage = :warming(now)
     :stop_warming => @stage = :lighting(@seconds_warmed(now))
     :stand_down => @stage = if @log.rounds.is_empty() { :planning } else { :review }
@@ -228,17 +230,16 @@ pub fn Sheet.apply(edit self, step: Step, now: Moment) -> Bool {
     :strike_out => {
       // A round whose smoke has run out is over, though the page may not yet have ended it.
       if not @log.is_smoking(now) { return false }
-      earlier = @log.rounds.size - 1
-      @stage = :lighting(@log.rounds[earlier].warmed_seconds)
-      @seals = @seals.map(seal => seal.back_to(earlier))
+      @stage = :lighting(@log.rounds[@log.latest_index()].warmed_seconds)
       @log.strike_out()
+      @seals = @seals.map(seal => seal.back_to(@log.latest_number()))
     }
     :start_walk => {
       // The page may not yet have ended a round whose smoke has run out, and that wasn't walked.
       if not @log.is_smoking(now) { return false }
       openings = @seals.map(seal => logbook.Opening {
         name: seal.name,
-        why_open: seal.why_open(@log.rounds.size),
+        why_open: seal.why_open(@log.latest_number()),
       })
 
       @log.record_sealing(:walked(openings))

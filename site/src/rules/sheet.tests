@@ -45,7 +45,7 @@ test "ending a round early stops its timer, so a later leak is outside it" {
   expect sheet.apply(:end_round, at(10))
   expect not sheet.log.is_smoking(at(each(5, 10, 11)))
   expect sheet.apply(:mark(0, :smoke, ""), at(11))
-  expect sheet.log.rounds[0].ended_at == at(10) and sheet.log.marks[0].round is none
+  expect sheet.log.rounds[0].ended_at == at(10) and sheet.log.marks[0].round_index is none
 }
 
 test "the result counts every place, the first and the last included" {
@@ -115,7 +115,7 @@ test "a leak outlasts its false start, and the next lighting doesn't inherit it"
   expect not sheet.allows(:correct_place(1, :remove)) and sheet.allows(:correct_place(2, :remove))
   expect sheet.apply(:light, at(20)) and sheet.log.rounds[0].stops == [0, 2]
   expect sheet.log.leaks().map(it => (it.place, it.at, it.note)) == [(1, at(5), "Skirting")]
-  expect sheet.log.marks[0].round is none and sheet.verdict() == :failed
+  expect sheet.log.marks[0].round_index is none and sheet.verdict() == :failed
 }
 
 test "a false start frees a seal that only it kept, but not one left open in the round before" {
@@ -137,4 +137,33 @@ test "a false start frees a seal that only it kept, but not one left open in the
   }
 
   expect sheet.seals.map(seal => seal.name) == ["pot", "grate", "vent", "brick"]
+}
+
+// An earlier release wrote this, when some of these fields had other names in the code.
+const saved_seals_and_log =
+  `"seals":[{"name":"pot","state":{"fitted":"1970-01-01T00:00:00.000Z"},"listed_after":0},`
+    + `{"name":"grate","state":"planned","listed_after":0,"left_open":{"round_number":1,`
+    + `"reason":"not_needed"}},`
+    + `{"name":"vent","state":"planned","listed_after":2,"left_open":{"round_number":2,`
+    + `"reason":"would_not_seal"}}],`
+    + `"log":{"rounds":[{"warmed_seconds":0,"lit_at":"1970-01-01T00:00:00.000Z",`
+    + `"thins_at":"1970-01-01T00:01:40.000Z","ended_at":"1970-01-01T00:00:10.000Z","stops":[0,1,`
+    + `2],"direction":"hearth_up","top_floor":"loft","sealing":{"walked":[{"name":"pot"},`
+    + `{"name":"grate","why_open":"not_needed"}]}},`
+    + `{"warmed_seconds":0,"lit_at":"1970-01-01T00:00:10.000Z",`
+    + `"thins_at":"1970-01-01T00:01:50.000Z","stops":[1,2],"direction":"hearth_up",`
+    + `"top_floor":"loft","sealing":"unrecorded"}],`
+    + `"marks":[{"place":0,"finding":"clear","at":"1970-01-01T00:00:05.000Z","round":0,"note":"",`
+    + `"was_called":true},`
+    + `{"place":1,"finding":"smoke","at":"1970-01-01T00:00:20.000Z","round":1,"note":"",`
+    + `"was_called":false}]}`
+
+test "a round is saved as it always was: from 0 in a mark, and from 1 in a seal" {
+  var sheet = walking()
+  expect sheet.apply(:mark(0, :clear, ""), at(5))
+  take_all(edit sheet, warm_and_light_again, at(10))
+  take_all(edit sheet, [:seal("vent", :plan), :seal("vent", :leave_open(:would_not_seal))], at(20))
+  expect sheet.apply(:mark(1, :smoke, ""), at(20))
+  saved = json.encode(sheet)
+  expect saved.contains(saved_seals_and_log) and json.try_decode<Sheet>(saved) == sheet
 }

@@ -2,7 +2,7 @@
 import unicode
 
 import ./house { House, Place }
-import ./logbook { Logbook, Mark }
+import ./logbook { Logbook, Mark, number_of }
 import ./pace { clock_text }
 import ./route
 import ./sheet { Sheet }
@@ -14,20 +14,20 @@ pub fn stairs(flights: Int) -> Text {
 
 // Says where a mark fell in its round's smoke.
 pub fn timing(log: Logbook, mark: Mark) -> Text {
-  if mark.round is some(index) and log.rounds.get(index) is some(round) {
-    return "Round {index + 1}, {clock_text((mark.at - round.lit_at).seconds())} after lighting"
+  if mark.round_index is some(index) and log.rounds.get(index) is some(round) {
+    return "Round {number_of(index)}, {clock_text((mark.at - round.lit_at).seconds())} after lighting"
   }
 
   "Outside a timed round"
 }
 
 // Says which way a round was walked, and how the flue was sealed for it.
-pub fn walk_of(form: Sheet, index: Int) -> Text {
-  if form.stage is :sealing and index == form.log.rounds.size - 1 {
+pub fn walk_of(form: Sheet, round_index: Int) -> Text {
+  if form.stage is :sealing and round_index == form.log.latest_index() {
     return "Its walk hasn't started."
   }
 
-  round = form.log.rounds[index]
+  round = form.log.rounds[round_index]
   match round.sealing {
     :not_walked => "It ended during sealing, and wasn't walked."
     :unrecorded => "{round.direction.label}. Its seals weren't recorded."
@@ -42,7 +42,7 @@ pub fn walk_of(form: Sheet, index: Int) -> Text {
 
 pub fn reason(form: Sheet) -> Text {
   caveats = form.log.caveats()
-    .map(it => " {it.name} was left open in round {it.round + 1} ({it.reason.label}).")
+    .map(it => " {it.name} was left open in round {number_of(it.round_index)} ({it.reason.label}).")
   grounds(form) + caveats.join("")
 }
 

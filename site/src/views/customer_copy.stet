@@ -2,6 +2,7 @@
 import icons { Icon }
 import locale
 
+import ../rules/logbook { number_of }
 import ../rules/pace { clock_text }
 import ../rules/sheet { Sheet }
 import ../rules/wording
@@ -57,7 +58,7 @@ view Rounds(form: Sheet) {
     if form.log.rounds.is_empty() { <p>"No timed round was run."</p> }
     for at, round in form.log.rounds key at {
       <p class="round">
-        <span class="typed">"Round {at + 1} "</span>
+        <span class="typed">"Round {number_of(at)} "</span>
         "Warmed for {clock_text(round.warmed_seconds)}. Lit {locale.date_time(round.lit_at)}"
         if round.ended_at is some(end) {
           ", and timed for {clock_text((end - round.lit_at).seconds())}"

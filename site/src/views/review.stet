@@ -23,7 +23,7 @@ pub view Review() {
 }
 
 view NextRound() {
-  number = desk.form.log.rounds.size + 1
+  number = desk.form.log.latest_number() + 1
 
   <Part title="Round {number}: only what you missed">
     <DirectionChoice/>

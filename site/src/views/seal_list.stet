@@ -54,7 +54,7 @@ view SealRow(seal: Seal) {
         />
         <span class="caption">"Removed"</span>
       </label>
-    } else if seal.can_be_dropped(desk.form.log.rounds.size) {
+    } else if seal.can_be_dropped(desk.form.log.latest_number()) {
       <button class="ghost icon" aria-label="Drop {seal.name}" on.click={tick(:drop)}>
         <Icon name={icons.x}/>
       </button>
@@ -65,7 +65,7 @@ view SealRow(seal: Seal) {
         for reason in Reason.all {
           <button
             aria-label="{seal.name} left open: {reason.label}"
-            aria-pressed={seal.why_open(desk.form.log.rounds.size) == reason}
+            aria-pressed={seal.why_open(desk.form.log.latest_number()) == reason}
             on.click={tick(:leave_open(reason))}
           >
             {reason.label}

@@ -32,7 +32,7 @@ fn answer(step: Step) {
 }
 
 pub view Walk() {
-  <Part title="Round {desk.form.log.rounds.size}">
+  <Part title="Round {desk.form.log.latest_number()}">
     <SmokeTimer/>
     if route.called(desk.form) is some(place) {
       <Call place={place}/>

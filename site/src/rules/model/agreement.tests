@@ -78,11 +78,11 @@ fn expect_agreement(form: Sheet, model: Model, now: Moment) {
   expect form.seals.map(seal => seal.name[..]) == model.openings.map(it => it.name)
   expect form.seals.map(seal => seal.is_in_place())
     == model.openings.map(it => model.sealed.has(it))
-  expect form.seals.map(seal => seal.can_be_dropped(form.log.rounds.size))
+  expect form.seals.map(seal => seal.can_be_dropped(form.log.latest_number()))
     == model.openings.map(it => model.can_drop(it))
   expect form.seals_awaited().map(seal => seal.name) == model.awaited().map(it => "{it.name}")
   expect form.log.rounds.map(line_for) == model.walks
-  expect form.log.caveats().map(it => "{it.round + 1} {it.name} {it.reason.name}")
+  expect form.log.caveats().map(it => "{it.round_index + 1} {it.name} {it.reason.name}")
     == model.caveats()
   expect route.stops(form).map(place => place.id) == model.ahead()
   expect route.smoke_left(form, now) == model.smoke_left

@@ -73,7 +73,7 @@ pub proof fn only_he_writes_or_removes_a_mark(was: Sheet, step: Step, now: Momen
     form.log.marks.has(mark)
       != (step == :take_back(mark.place)
         and mark.finding != :smoke
-        and mark.round == was.log.rounds.size - 1
+        and mark.round_index == was.log.latest_index()
         and was.stage is :walking | :review)
   }
 }
@@ -86,8 +86,8 @@ pub proof fn a_false_start_keeps_every_mark(was: Sheet, step: Step, now: Moment)
   // It writes none and removes none. Its own are all leaks, which are then outside any round.
   claim form.log.marks.size == was.log.marks.size and every at in 0..form.log.marks.size {
     mark = was.log.marks[at]
-    if mark.round == was.log.rounds.size - 1 {
-      mark.finding == :smoke and form.log.marks[at] == Mark { ..mark, round: none }
+    if mark.round_index == was.log.latest_index() {
+      mark.finding == :smoke and form.log.marks[at] == Mark { ..mark, round_index: none }
     } else {
       form.log.marks[at] == mark
     }
@@ -99,14 +99,14 @@ pub proof fn an_earlier_clear_stands(was: Sheet, step: Step, now: Moment) {
 
   // No step undoes the work of an earlier round, and sends the sweep back to a room for nothing.
   claim every mark in was.log.marks {
-    if mark.finding == :clear and mark.round != was.log.rounds.size - 1 {
+    if mark.finding == :clear and mark.round_index != was.log.latest_index() {
       form.log.is_checked(mark.place) and not form.log.stops_left().has(mark.place)
     }
   }
 }
 
 spec fn mark_made(was: Sheet, place: Int, finding: Finding, note: Text, now: Moment) -> Mark {
-  round = if was.log.is_smoking(now) { some(was.log.rounds.size - 1) } else { none }
+  round_index = if was.log.is_smoking(now) { some(was.log.latest_index()) } else { none }
   was_called = was.stage is :walking and was.log.stops_left().first() == place
-  Mark { place, finding, at: now, round, note, was_called }
+  Mark { place, finding, at: now, round_index, note, was_called }
 }

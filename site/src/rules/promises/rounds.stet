@@ -120,7 +120,7 @@ pub proof fn a_round_stays_on_record(was: Sheet, step: Step, now: Moment) {
 
   // Once a round's sealing is over, nothing changes its direction or what it says of the seals.
   claim every at, round in was.log.rounds {
-    if at < was.log.rounds.size - 1 or was.stage is not :sealing {
+    if at < was.log.latest_index() or was.stage is not :sealing {
       form.log.rounds.get(at) is some(kept)
         and kept.direction == round.direction
         and kept.sealing == round.sealing

@@ -19,12 +19,12 @@ pub proof fn a_tick_does_what_it_says(was: Sheet, step: Step, now: Moment) {
       :fit => is_in_place == was_listed
       :remove => not is_in_place
       :drop => every seal in form.seals {
-        seal.name != name or not seal.can_be_dropped(form.log.rounds.size)
+        seal.name != name or not seal.can_be_dropped(form.log.latest_number())
       }
       :leave_open(reason) => every seal in was.seals {
         if seal.name == name and seal.state is not :fitted(_) and was.stage is :sealing {
           any kept in form.seals {
-            kept.name == name and kept.why_open(form.log.rounds.size) == reason
+            kept.name == name and kept.why_open(form.log.latest_number()) == reason
           }
         }
       }
@@ -56,10 +56,10 @@ pub proof fn only_its_own_tick_moves_a_seal(was: Sheet, step: Step, now: Moment)
 
   // A lighting keeps every seal that's listed. Only its own drop takes any other off.
   claim every seal in was.seals {
-    is_kept = (step is :light and is_taken) or not seal.can_be_dropped(was.log.rounds.size)
+    is_kept = (step is :light and is_taken) or not seal.can_be_dropped(was.log.latest_number())
     if is_kept or step != :seal(seal.name, :drop) {
       any kept in form.seals {
-        kept.name == seal.name and not (is_kept and kept.can_be_dropped(form.log.rounds.size))
+        kept.name == seal.name and not (is_kept and kept.can_be_dropped(form.log.latest_number()))
       }
     }
   }
@@ -102,15 +102,15 @@ pub proof fn only_he_leaves_a_seal_open(was: Sheet, step: Step, now: Moment) {
   // A seal is left open only by its own step during sealing, and a new round begins with none.
   // After a false start, one may again be open for the round before, with the reason that it had.
   claim every seal in form.seals {
-    if seal.why_open(form.log.rounds.size) is some(reason) {
+    if seal.why_open(form.log.latest_number()) is some(reason) {
       is_as_before = was.seals.has(seal)
         or (is_false_start(was, step, now) and any before in was.seals {
           before.name == seal.name and before.left_open == seal.left_open
         })
 
       is_his_step = step == :seal(seal.name, :leave_open(reason)) and was.stage is :sealing
-      not seal.can_be_dropped(form.log.rounds.size)
-        and form.log.rounds.size == rounds_kept(was, step, now)
+      not seal.can_be_dropped(form.log.latest_number())
+        and form.log.latest_number() == rounds_kept(was, step, now)
         and (is_as_before or is_his_step)
     }
   }

@@ -40,7 +40,7 @@ pub proof fn stages_come_in_order(was: Sheet, step: Step, now: Moment) {
 spec fn is_next_stage(was: Sheet, step: Step, now: Moment, next: Stage) -> Bool {
   is_sealed = any seal in was.seals { seal.state is :fitted(_) }
   is_accounted_for = every seal in was.seals {
-    seal.state is :fitted(_) or seal.left_open?.round_number == was.log.rounds.size
+    seal.state is :fitted(_) or seal.left_open?.round_number == was.log.latest_number()
   }
 
   has_missed = any place in was.house.places { not was.log.is_checked(place.id) }
