@@ -86,7 +86,8 @@ pub fn Logbook.new() -> Logbook { Logbook {} }
 
 pub fn number_of(round_index: Int) -> Int { round_index + 1 }
 
-// Before the first round this is -1.
+// Before the first round this is -1. It and `latest_number` are spelled out in a claim, since other
+// claims use them, and would otherwise share a slip with the code.
 pub fn Logbook.latest_index(self) -> Int {
   claim result == @rounds.size - 1
 
@@ -245,14 +246,6 @@ pub fn Logbook.is_answered(self, place: Int) -> Bool {
   @marks.any(mark => mark.place == place and mark.round_index == latest)
 }
 
-// Whether a place was listed at the latest lighting. If so, it became a stop, or had a mark
-// already.
-fn Logbook.was_listed_at_lighting(self, place: Int) -> Bool {
-  round = @rounds.last() else return false
-  round.stops.has(place)
-    or @marks.any(mark => mark.place == place and mark.round_index != @latest_index())
-}
-
 pub fn Logbook.light(
   edit self,
   places: [Place],
@@ -298,18 +291,26 @@ pub fn Logbook.strike_out(edit self) {
 }
 
 // Turns the latest round the other way, unless it already goes in this direction.
-pub fn Logbook.turn(edit self, direction: Direction, places: [Place]) {
-  if @rounds.is_empty() { return }
-
-  // A round that an earlier release lit has no top floor yet.
-  if @rounds[@latest_index()].top_floor is none {
-    listed = places.filter(place => @was_listed_at_lighting(place.id))
-    @rounds[@latest_index()].top_floor = highest_floor(listed)
-  }
-
-  edit round = @rounds[@latest_index()]
+pub fn Logbook.turn(edit self, direction: Direction) {
+  edit round = @rounds.last() else return
   if round.direction != direction { round.stops.reverse() }
   round.direction = direction
+}
+
+// A round that an earlier release lit has no top floor, and Top down counts its stairs from that.
+// If the latest round is one of those, this works it out.
+pub fn Logbook.repair_top_floor(edit self, places: [Place]) {
+  if @rounds.is_empty() or @rounds[@latest_index()].top_floor is not none { return }
+  listed = places.filter(place => @was_listed_at_lighting(place.id))
+  @rounds[@latest_index()].top_floor = highest_floor(listed)
+}
+
+// Whether a place was listed at the latest lighting. If so, it became a stop, or had a mark
+// already.
+fn Logbook.was_listed_at_lighting(self, place: Int) -> Bool {
+  round = @rounds.last() else return false
+  round.stops.has(place)
+    or @marks.any(mark => mark.place == place and mark.round_index != @latest_index())
 }
 
 pub fn Logbook.record_sealing(edit self, take sealing: Sealing) {

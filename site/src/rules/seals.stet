@@ -16,13 +16,13 @@ pub data LeftOpen { round_number: Int, reason: Reason }
 pub data Seal {
   name: Text,
   state: SealState = :planned,
-  // How many rounds had been lit when it was listed. One that was saved without this was on the
-  // plan. See also `Seal.leave_open`.
-  listed_after: Int = 0,
+  // Each round with a higher number than this keeps the seal from being dropped. A new seal has the
+  // latest round's, so the next lighting keeps it. One that was saved without this was on the plan.
+  kept_after_round: Int = 0,
   left_open: LeftOpen? = none,  // This is the latest time, unless it has been fitted since.
 }
 
-pub Seal is Json
+pub Seal is Json { kept_after_round as "listed_after" }
 
 pub type SealStep = plan | drop | fit | remove | leave_open(Reason)
 
@@ -31,14 +31,14 @@ pub fn Seal.is_in_place(self) -> Bool { @state is :fitted(_) }
 pub fn Seal.was_fitted(self) -> Bool { @state is not :planned }
 
 pub fn Seal.can_be_dropped(self, latest_number: Int) -> Bool {
-  @state is :planned and @listed_after == latest_number and @left_open is none
+  @state is :planned and @kept_after_round == latest_number and @left_open is none
 }
 
 // Whether it has been fitted, or was listed at a lighting or left open in the rounds up to this
 // one.
 pub spec fn Seal.is_kept_by(self, round_number: Int) -> Bool {
   @state is not :planned
-    or @listed_after < round_number
+    or @kept_after_round < round_number
     or (@left_open is some(left) and left.round_number <= round_number)
 }
 
@@ -54,16 +54,19 @@ fn Seal.fit(edit self, first_fitted_at: Moment) {
 }
 
 fn Seal.leave_open(edit self, round_number: Int, reason: Reason) {
-  // A false start may forget the new reason. So that the last one still keeps the seal from being
-  // dropped, it counts from now on as listed at that round's lighting.
-  if @left_open is some(last) { @listed_after = min(@listed_after, last.round_number - 1) }
+  // `left_open` is about to forget the round that last left it open. That round has to go on
+  // keeping the seal, even if a false start strikes out this one.
+  if @left_open is some(last) {
+    @kept_after_round = min(@kept_after_round, last.round_number - 1)
+  }
+
   @left_open = LeftOpen { round_number, reason }
 }
 
 // Returns the seal as it is once a false start has made this round the latest again.
 pub fn Seal.back_to(self, latest_number: Int) -> Seal {
   left_open = if @why_open(latest_number + 1) is none { @left_open } else { none }
-  Seal { ..self, listed_after: min(@listed_after, latest_number), left_open }
+  Seal { ..self, kept_after_round: min(@kept_after_round, latest_number), left_open }
 }
 
 // A tick finds its seal by name, so it would never reach the second of two that shared one.
@@ -97,7 +100,7 @@ pub fn take_step(
   }
 
   at = seals.find_where(seal => seal.name == name) else {
-    if step == :plan { seals.push(Seal { name, listed_after: latest_number }) }
+    if step == :plan { seals.push(Seal { name, kept_after_round: latest_number }) }
     return
   }
 

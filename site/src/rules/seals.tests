@@ -20,7 +20,7 @@ test "a seal can't come out before it's in, but can go back in" {
 }
 
 test "a seal that's left open can't be dropped, and is awaited again if it goes in and comes out" {
-  var seals: List<Seal> = [Seal { name: "Pot", listed_after: 1 }]
+  var seals: List<Seal> = [Seal { name: "Pot", kept_after_round: 1 }]
   steps: List<(SealStep, Reason?)> = [
     (:leave_open(:not_needed), :not_needed),
     (:drop, :not_needed),

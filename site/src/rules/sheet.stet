@@ -61,7 +61,7 @@ pub type Sheet {
     every seal in @seals { seal.state is not :fitted(_) }
   }
   claim are_named_apart(@seals)
-  claim every seal in @seals { seal.listed_after <= @log.latest_number() }
+  claim every seal in @seals { seal.kept_after_round <= @log.latest_number() }
   // No seal is both in place and left open, or left open for a round that's still to come.
   claim every seal in @seals {
     if seal.left_open is some(left) {
@@ -212,7 +212,11 @@ pub fn Sheet.apply(edit self, step: Step, now: Moment) -> Bool {
     :set_job(job) => @job = job
     :set_pace(times) => @pace = times
     :set_direction(direction) => {
-      if @stage is :sealing { @log.turn(direction, @house.places) }
+      if @stage is :sealing {
+        @log.repair_top_floor(@house.places)
+        @log.turn(direction)
+      }
+
       @direction = direction
     }
     :add_place(name, floor) => @house.add(name, floor)
