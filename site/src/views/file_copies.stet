@@ -3,12 +3,13 @@ import fields
 import locale
 import extra/data_table
 
-import ../cabinet { Start }
+import ../cabinet
 import ../desk
 import ../rules/logbook { Verdict }
 import ../rules/pad
 import ../rules/sheet { Sheet }
 import ./customer_copy { CustomerCopy, PrintButton }
+import ./new_sheet_button { NewSheetButton }
 import ./paper { Paper, Part, serial }
 
 pub data Card {
@@ -47,7 +48,7 @@ pub view FileCopies() {
       <div class="row screen-only">
         <button autofocus on.click={@opened = ""}>"All sheets"</button>
         <PrintButton/>
-        <StartButton start={:retest(copy form)} label="Test this flue again"/>
+        <NewSheetButton start={:retest(copy form)} label="Test this flue again"/>
         <button class="end" on.click={cabinet.delete(@opened)}>"Delete"</button>
       </div>
       <CustomerCopy form={form} now={desk.now}/>
@@ -58,17 +59,11 @@ pub view FileCopies() {
   </Paper>
 }
 
-pub view StartButton(start: Start, label: Str) {
-  <button disabled={not pad.can_put_away(desk.form)} on.click={cabinet.start_sheet(start)}>
-    {label}
-  </button>
-}
-
 view NewSheet() {
   <Part title="A new sheet">
     <div class="row">
-      <StartButton start={:blank} label="Start a blank sheet"/>
-      <StartButton start={:sample} label="Practise on the sample"/>
+      <NewSheetButton start={:blank} label="Start a blank sheet"/>
+      <NewSheetButton start={:sample} label="Practise on the sample"/>
     </div>
     if not pad.can_put_away(desk.form) {
       <p class="hint busy">

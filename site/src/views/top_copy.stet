@@ -1,22 +1,15 @@
-// The sweep's own copy, which shows whatever the test needs of him next.
+// The frame of the sweep's own copy. It shows the view for the stage that the test has reached.
 import ../desk
-import ../drafts
-import ../rules/pad
 import ../rules/sheet { Stage }
-import ./direction_choice { DirectionChoice }
-import ./job_details { JobDetails }
-import ./paper
-import ./places { Places }
-import ./preparing { Lighting, Sealing, Warming }
-import ./leak { LeakDialog }
-import ./result_bar { ResultBar }
-import ./walk { Walk }
+import ./closed { Closed }
 import ./drawing { Drawing }
-import ./file_copies { StartButton }
-import ./findings { Findings, Outcome }
-import ./review { Closing, Review }
-import ./seal_list { SealList }
-import ./times { Estimate, Times }
+import ./findings { Findings }
+import ./leak { LeakDialog }
+import ./planning { Planning }
+import ./preparing { Lighting, Sealing, Warming }
+import ./result_bar { ResultBar }
+import ./review { Review }
+import ./walk { Walk }
 
 const stage_names = ["Plan", "Warm", "Light", "Seal", "Walk", "Close"]
 
@@ -67,63 +60,4 @@ pub view TopCopy() {
   </div>
   <ResultBar/>
   <LeakDialog/>
-}
-
-live can_start = desk.form.allows(:start_warming) and drafts.can_start_round
-
-view Welcome() {
-  <div class="notice stack">
-    <p>
-      <strong>"Get round every room before the smoke thins. "</strong>
-      "This sheet times the test, calls each stop and becomes the customer's record. "
-      "It's filled in for a sample house, with short times, so you can try it from your chair."
-    </p>
-    <div class="row">
-      <button class="primary" disabled={not @can_start} on.click={desk.write(:start_warming)}>
-        "Try the sample"
-      </button>
-      <StartButton start={:blank} label="Start a blank sheet"/>
-    </div>
-    <drafts.RefusedTimes/>
-  </div>
-}
-
-view Planning() {
-  if desk.is_unreadable {
-    <p class="notice smoke unreadable">
-      "The saved sheet couldn't be read. If a test was under way, check the flue for seals."
-    </p>
-  }
-  if pad.is_sample(desk.form) { <Welcome/> }
-  <JobDetails/>
-  <Places/>
-  <Times/>
-  <SealList/>
-  <div class="stack">
-    <DirectionChoice/>
-    <Estimate/>
-    <drafts.Reminder/>
-    <button class="primary large" disabled={not @can_start} on.click={desk.write(:start_warming)}>
-      "Start warming"
-    </button>
-    <drafts.RefusedTimes/>
-  </div>
-
-  // A leak that shows before any smoke is lit may be the end of the job.
-  if desk.form.verdict() == :failed { <Closing/> }
-}
-
-view Closed() {
-  <Outcome form={desk.form}/>
-  <div class="stack">
-    <p class="lead">"This sheet is closed, with no seal left in the flue."</p>
-    <button class="primary large" on.click={paper.turn_to(:customer)}>
-      "See the customer's copy"
-    </button>
-    <div class="row">
-      <StartButton start={:blank} label="Start a blank sheet"/>
-      <StartButton start={:retest(desk.form)} label="Test this flue again"/>
-    </div>
-  </div>
-  <Findings form={desk.form}/>
 }
