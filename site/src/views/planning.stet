@@ -1,6 +1,5 @@
 // The plan, which is the first stage.
 import ../desk
-import ../drafts
 import ../rules/pad
 import ./closing { Closing }
 import ./direction_choice { DirectionChoice }
@@ -8,9 +7,8 @@ import ./job_details { JobDetails }
 import ./new_sheet_button { NewSheetButton }
 import ./places { Places }
 import ./seal_list { SealList }
-import ./times { Estimate, Times }
-
-live can_start = desk.form.allows(:start_warming) and drafts.can_start_round
+import ./start_round { QuickStart, StartRound }
+import ./times { Times }
 
 pub view Planning() {
   if desk.is_unreadable {
@@ -25,12 +23,7 @@ pub view Planning() {
   <SealList/>
   <div class="stack">
     <DirectionChoice/>
-    <Estimate/>
-    <drafts.Reminder/>
-    <button class="primary large" disabled={not @can_start} on.click={desk.write(:start_warming)}>
-      "Start warming"
-    </button>
-    <drafts.RefusedTimes/>
+    <StartRound label="Start warming"/>
   </div>
 
   // A leak that shows before any smoke is lit may be the end of the job.
@@ -44,12 +37,8 @@ view Welcome() {
       "This sheet times the test, calls each stop and becomes the customer's record. "
       "It's filled in for a sample house, with short times, so you can try it from your chair."
     </p>
-    <div class="row">
-      <button class="primary" disabled={not @can_start} on.click={desk.write(:start_warming)}>
-        "Try the sample"
-      </button>
+    <QuickStart label="Try the sample">
       <NewSheetButton start={:blank} label="Start a blank sheet"/>
-    </div>
-    <drafts.RefusedTimes/>
+    </QuickStart>
   </div>
 }

@@ -8,6 +8,7 @@ import ./false_start
 import ./paper { Part }
 import ./seal_list { SealList }
 import ./smoke_gone
+import ./start_walk { StartWalkIfHeld }
 import ./timer { SmokeTimer, Timer }
 
 pub view Warming() {
@@ -49,8 +50,6 @@ pub view Lighting() {
 }
 
 pub view Sealing() {
-  awaited = desk.form.seals_awaited().map(seal => seal.name)
-
   <Part title="Seal the flue">
     <SmokeTimer/>
     <p class="hint sealing-left">
@@ -64,18 +63,7 @@ pub view Sealing() {
   <SealList/>
   <div class="stack">
     <DirectionChoice/>
-    // Once it can be pressed, it moves to the foot of the sheet, which is always in sight.
-    if not desk.form.allows(:start_walk) {
-      <button class="primary large" disabled>"Start the walk"</button>
-    }
-    if not awaited.is_empty() {
-      <p class="notice held">
-        "The walk is waiting for these to be fitted or left open: {awaited.join(", ")}."
-      </p>
-    }
-    if not desk.form.has_seal_in_place() {
-      <p class="hint held">"The walk needs at least one seal in place."</p>
-    }
+    <StartWalkIfHeld/>
     <div class="row ways-out">
       <button class="ghost" on.click={false_start.ask()}>"False start"</button>
       <button class="ghost" on.click={smoke_gone.ask()}>"Smoke has gone"</button>

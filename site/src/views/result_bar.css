@@ -14,7 +14,6 @@ footer {
 
 .verdict { color: var(--tone); font: 700 1.4rem/1.1 var(--font-heading); letter-spacing: 0.1em; text-transform: uppercase }
 mark { padding: 0 0.25rem; background: var(--highlighter); color: inherit; white-space: nowrap }
-.start-walk { grid-column: 1 / -1; margin-bottom: 0.5rem }
 .note-leak { border: 2px solid var(--red); background: none; color: var(--red) }
 
 @media (max-width: 600px) {

@@ -3,7 +3,7 @@ import icons { Icon }
 
 import ../desk
 import ./leak
-import ./walk
+import ./start_walk { StartWalkIfReady }
 
 pub view ResultBar() {
   verdict = desk.form.verdict()
@@ -11,9 +11,7 @@ pub view ResultBar() {
   sealed = desk.form.seals.count(seal => seal.is_in_place())
 
   <footer>
-    if desk.form.allows(:start_walk) {
-      <button class="primary large start-walk" on.click={walk.start()}>"Start the walk"</button>
-    }
+    <StartWalkIfReady/>
     <p class="verdict {verdict.name}" role="status">{verdict.label}</p>
     <p class="typed tally">
       <span>"{listed - desk.form.unchecked().size} of {listed} checked"</span>

@@ -1,6 +1,5 @@
 // After a round, the sweep either goes round again or closes the sheet.
 import ../desk
-import ../drafts
 import ../rules/route
 import ./closing { Closing }
 import ./direction_choice { DirectionChoice }
@@ -9,11 +8,12 @@ import ./job_details { JobDetails }
 import ./paper { Part }
 import ./places { NewPlace, PlaceRow }
 import ./seal_list { SealList }
-import ./times { Estimate, Times }
+import ./start_round { StartRound }
+import ./times { Times }
 
 pub view Review() {
   <Outcome form={desk.form}/>
-  if desk.form.allows(:start_warming) { <NextRound/> }
+  if start_round.is_allowed { <NextRound/> }
   <Findings form={desk.form} can_take_back/>
   <Amendments/>
   <SealList/>
@@ -34,16 +34,7 @@ view NextRound() {
         </li>
       }
     </ol>
-    <Estimate/>
-    <drafts.Reminder/>
-    <button
-      class="primary large"
-      disabled={not drafts.can_start_round}
-      on.click={desk.write(:start_warming)}
-    >
-      "Start round {number}"
-    </button>
-    <drafts.RefusedTimes/>
+    <StartRound label="Start round {number}"/>
   </Part>
 }
 
