@@ -1,9 +1,9 @@
 // One stray press doesn't cost a round.
-import test_tabs { open_tab, wait }
+import test_tabs { css, open_tab, wait }
 
 import ./helpers {
-  answer, end_round_early, fall_behind, fit_all, note_leak, open_at_sealing, open_at_walk, press,
-  shown, walk_again, warm_and_light,
+  add_place, answer, end_round_early, fall_behind, fit_all, note_leak, open_at_sealing,
+  open_at_walk, press, shown, walk_again, warm_and_light,
 }
 
 with test_tabs
@@ -92,6 +92,35 @@ test "Smoke has gone asks during sealing too, unless no stops are left" {
   note_leak(tab, "Nursery, Third floor")
   press(tab, "Smoke has gone")
   expect shown(tab, ".stamp") == "Failed" and not tab.is_visible(question)
+}
+
+test "when another tab starts the walk, Smoke has gone's question stays, and its yes counts" {
+  set_time_limit(120s)
+  tab = open_at_sealing()
+  fit_all(tab)
+  press(tab, "Smoke has gone")
+  press(open_tab("/"), "Start the walk")
+  expect tab.is_visible(question) and shown(tab, ".called") == "Parlour hearth"
+  press(tab, "End the round")
+  expect tab.is_visible("Start round 2")
+}
+
+test "with no stop to ask about, Smoke has gone still doesn't end a round that a tab slept through" {
+  set_time_limit(120s)
+  tab = open_tab("/")
+  press(tab, "Start a blank sheet")
+  add_place(tab, "Stove")
+  warm_and_light(tab)
+  note_leak(tab, "Stove, Ground floor")
+  no_stops = tab.stored(:unsent, "sheet")
+  for button in ["Smoke has gone", css("summary")[..]] { press(tab, button) }
+  add_place(tab, "Hall")
+  warm_and_light(tab, round: 2)
+  second_round = tab.stored(:unsent, "sheet")
+  fall_behind(tab, no_stops)
+  press(tab, "Smoke has gone")
+  expect tab.is_visible("That wasn't done, as the sheet has changed since you asked.")
+  expect tab.stored(:unsent, "sheet") == second_round
 }
 
 test "another tab's tick leaves the question open, but a yes never ends its later round" {

@@ -1,10 +1,9 @@
-// What was found, as both copies show it.
+// What was found, as both copies show it. The sweep's copy also offers Take back.
 import fields
 import locale
 import extra/data_table
-import widgets/dialog
 
-import ../desk
+import ../questions
 import ../rules/house { Place }
 import ../rules/logbook { Finding }
 import ../rules/sheet { Sheet }
@@ -46,7 +45,11 @@ pub view Findings(form: Sheet, can_take_back: Bool = false) {
               {row.timing}
             </small>
             if can_take_back and finding != :smoke and form.log.is_answered(row.id) {
-              <button class="small" aria-label="Take back {row.place}" on.click={take_back(row.id)}>
+              <button
+                class="small"
+                aria-label="Take back {row.place}"
+                on.click={questions.take_back(row.id)}
+              >
                 "Take back"
               </button>
             }
@@ -58,23 +61,6 @@ pub view Findings(form: Sheet, can_take_back: Bool = false) {
     </data_table.Table>
     <Leaks form={form}/>
   </Part>
-}
-
-action take_back(id: Int) {
-  skip if running
-
-  asked = copy desk.form
-  if asked.log.is_smoking(Clock.now()) or not asked.log.has(id, :clear) {
-    desk.write(:take_back(id))
-    return
-  }
-
-  place = asked.house.place(id) else panic("every mark is at a listed place")
-  question = "Take back the Clear for {wording.full_name(asked.house, place)}?"
-  detail = "The round is over, so only another round can clear it again."
-  if await dialog.confirm(question, detail: detail, accept: "Take it back", is_destructive: true) {
-    desk.write_for_round(asked, :take_back(id))
-  }
 }
 
 view Leaks(form: Sheet) {

@@ -1,13 +1,12 @@
 // The three stages that come before a walk.
 import ../desk
 import ../drafts
+import ../questions
 import ../rules/pace { clock_text }
 import ../rules/route
 import ./direction_choice { DirectionChoice }
-import ./false_start
 import ./paper { Part }
 import ./seal_list { SealList }
-import ./smoke_gone
 import ./start_walk { StartWalkIfHeld }
 import ./timer { SmokeTimer, Timer }
 
@@ -65,8 +64,8 @@ pub view Sealing() {
     <DirectionChoice/>
     <StartWalkIfHeld/>
     <div class="row ways-out">
-      <button class="ghost" on.click={false_start.ask()}>"False start"</button>
-      <button class="ghost" on.click={smoke_gone.ask()}>"Smoke has gone"</button>
+      <button class="ghost" on.click={questions.false_start()}>"False start"</button>
+      <button class="ghost" on.click={questions.smoke_has_gone()}>"Smoke has gone"</button>
     </div>
   </div>
 }

@@ -2,6 +2,7 @@
 import icons { Icon }
 
 import ../desk
+import ../questions
 import ../rules/house { Place }
 import ../rules/logbook { Finding }
 import ../rules/route
@@ -9,7 +10,6 @@ import ../rules/sheet { Step }
 import ../rules/wording
 import ./leak
 import ./paper { Part }
-import ./smoke_gone
 import ./timer { SmokeTimer }
 
 // The answers rest for a moment after a press that calls a stop, or a double tap would answer that
@@ -80,6 +80,6 @@ view Call(place: Place) {
     >
       "Leave till last"
     </button>
-    <button on.click={smoke_gone.ask()}>"Smoke has gone"</button>
+    <button on.click={questions.smoke_has_gone()}>"Smoke has gone"</button>
   </div>
 }
