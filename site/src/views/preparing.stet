@@ -1,6 +1,5 @@
 // The three stages that come before a walk.
 import ../desk
-import ../drafts
 import ../questions
 import ../rules/pace { clock_text }
 import ../rules/route
@@ -8,6 +7,7 @@ import ./direction_choice { DirectionChoice }
 import ./paper { Part }
 import ./seal_list { SealList }
 import ./start_walk { StartWalkIfHeld }
+import ./time_field { RefusedTimes }
 import ./timer { SmokeTimer, Timer }
 
 pub view Warming() {
@@ -35,14 +35,10 @@ pub view Lighting() {
       <p class="notice smoke">"The flue is still sealed. Open it before you light the smoke."</p>
     }
     // A time can stand refused here if another tab began the warming.
-    <button
-      class="primary large"
-      disabled={not drafts.refused_times.is_empty()}
-      on.click={desk.write(:light)}
-    >
+    <button class="primary large" disabled={time_field.is_holding} on.click={desk.write(:light)}>
       "Smoke is lit"
     </button>
-    <drafts.RefusedTimes/>
+    <RefusedTimes/>
     <button class="ghost" on.click={desk.write(:stand_down)}>"Go back"</button>
   </Part>
   if desk.form.seals.any(seal => seal.was_fitted()) { <SealList/> }

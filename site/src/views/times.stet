@@ -1,24 +1,9 @@
 // The sweep's own times, and what they mean for the walk.
-import icons { Icon }
-
 import ../desk
-import ../drafts
-import ../rules/pace {
-  Allowance, Pace, SealingTime, Setting, SmokeTime, WarmingTime, clock_text, read_time,
-}
+import ../rules/pace { clock_text }
 import ../rules/route
 import ./paper { Part }
-
-// Returns none if the setting can't be that long or that short.
-fn with_setting(times: Pace, setting: Setting, seconds: Int) -> Pace? {
-  match setting {
-    :warming => Pace { ..times, warming: try WarmingTime.of(seconds) }
-    :smoke => Pace { ..times, smoke: try SmokeTime.of(seconds) }
-    :sealing => Pace { ..times, sealing: try SealingTime.of(seconds) }
-    :per_flight => Pace { ..times, per_flight: try Allowance.of(seconds) }
-    :per_look => Pace { ..times, per_look: try Allowance.of(seconds) }
-  }
-}
+import ./time_field { TimeField }
 
 pub view Times() {
   times = desk.form.pace
@@ -32,68 +17,6 @@ pub view Times() {
       <TimeField setting={:per_look} seconds={times.per_look}/>
     </div>
   </Part>
-}
-
-view TimeField(setting: Setting, seconds: Int) {
-  var typing: Text? = none
-
-  // A button that can go no further leaves the box as it was, so it holds nothing up.
-  var is_at_limit = false
-
-  fn times_from(text: Str) -> Pace? {
-    with_setting(desk.form.pace, setting, try read_time(text, setting.unit))
-  }
-
-  fn save(times: Pace) {
-    if desk.write(:set_pace(times)) { drafts.accept_time(setting) }
-  }
-
-  fn follow(text: Str) {
-    @typing = text
-    drafts.set_mended(times_from(text).map(_ => setting))
-  }
-
-  fn enter(text: Str) {
-    (@typing, @is_at_limit) = (none, false)
-    if times_from(text) is some(times) { save(times) } else { drafts.refuse_time(setting, text) }
-  }
-
-  fn nudge(change: Int) {
-    nudged = with_setting(desk.form.pace, setting, max(0, seconds + change))
-    @is_at_limit = nudged is none
-    if nudged is some(times) { save(times) }
-  }
-
-  refused = drafts.refused_texts.get(setting)
-
-  <div class.whole-row={setting == :sealing}>
-    <span class="caption">{setting.label}</span>
-    if setting == :sealing {
-      <p class="hint">"From lighting until you're ready to walk, climbing included."</p>
-    }
-    <div class="stepper">
-      <button
-        class="ghost icon"
-        aria-label="{setting.label}: less"
-        on.click={nudge(-setting.nudge)}
-      >
-        <Icon name={icons.minus}/>
-      </button>
-      <input
-        aria-label={setting.label}
-        autocomplete="off"
-        aria-invalid={refused is not none}
-        value={@typing else refused else clock_text(seconds)}
-        on.input={follow(value)}
-        on.change={enter(value)}
-        on.blur={@typing = none}
-      />
-      <button class="ghost icon" aria-label="{setting.label}: more" on.click={nudge(setting.nudge)}>
-        <Icon name={icons.plus}/>
-      </button>
-    </div>
-    if refused is not none or @is_at_limit { <p class="refusal" role="alert">{setting.advice}</p> }
-  </div>
 }
 
 // Says, before anything is lit, whether the next round can be done.
