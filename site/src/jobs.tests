@@ -3,10 +3,32 @@ import test_tabs { css, open_tab }
 
 import ./helpers {
   add_place, add_seal, answer, end_round_early, fit_all, note_leak, on_record, open_at_sealing,
-  open_at_walk_of, press, shown, strike_out, warm_and_light,
+  open_at_walk_of, press, shown, strike_out, unseal_and_close, warm_and_light,
 }
 
 with test_tabs
+
+test "README.md's example runs as it's shown" {
+  set_time_limit(120s)
+  tab = open_tab("/")
+  expect tab.count(css(".places li")) == 7 and tab.value("Smoke time") == "2:30"
+  for button in ["Try the sample", "It's warm enough", "Smoke is lit"] { press(tab, button) }
+  fit_all(tab)
+  press(tab, "Start the walk")
+  expect shown(tab, ".called") == "Parlour hearth"
+  answer(tab, "cccccc")
+  expect shown(tab, ".called") == "Stack in the loft"
+  for button in ["No access", "Finish the round"] { press(tab, button) }
+  expect shown(tab, ".stamp") == "Incomplete"
+  warm_and_light(tab, round: 2)
+  press(tab, "Start the walk")
+  expect shown(tab, ".called, .next") == "Stack in the loft | This is the last stop."
+  for button in ["Clear", "Finish the round", "Soot door removed"] { press(tab, button) }
+  unseal_and_close(tab)
+  press(tab, "See the customer's copy")
+  expect shown(tab, ".stamp, .round span") == "Passed | Round 1 | Round 2"
+  expect tab.is_visible("Print or save as PDF")
+}
 
 test "a blank sheet's plan and Record say that nothing is listed" {
   set_time_limit(120s)
